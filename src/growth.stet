@@ -14,15 +14,17 @@ pub const frost_to_freeze = 6000 * one_percent
 // Frost evaporates this fast. So a sheltered hollow never fills, and old branches keep their shape.
 const evaporation = 7 * one_percent
 
-// Only this much of the vapor above `bud_percent` helps a branch to start.
-const most_surplus = 20 * one_percent
+// A branch starts on the vapor above this level, but can use only so much of it. If buds outran the
+// arms, they'd clump together.
+const bud_level = 35 * one_percent
+const most_surplus = 13 * one_percent
 
 // The shape of the ice beside a cell. `filling` and `budding` are the percentages of those two
 // kinds of growth that such a place gets.
 pub table Site | filling: Int | budding: Int {
   spine        | 0            | 0    // straight ahead of one of the six arms
   tip          | 55           | 0    // straight ahead of a side branch
-  fork         | 40           | 70   // at an angle from the end of an arm or a branch
+  fork         | 40           | 50   // at an angle from the end of an arm or a branch
   flank        | 70           | 100  // along the side of an arm or a branch
   face         | 80           | 0    // on the flat outer edge of a plate
   notch        | 200          | 0    // in a corner of three or more icy cells
@@ -46,7 +48,7 @@ pub fn frost_gain(site: Site, vapor: Vapor, weather: Weather) -> Int {
 
   filling = weather.temperature.filling * humidity.filling * site.filling / 10_000
   stickiness = if site is :tip { max(filling, humidity.lengthening) } else { filling }
-  surplus = (vapor - humidity.bud_percent * one_percent).clamp(0, most_surplus)
+  surplus = (vapor - bud_level).clamp(0, most_surplus)
   exposure * stickiness / 100 + surplus * humidity.budding * site.budding / 100 - evaporation
 }
 

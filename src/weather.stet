@@ -2,14 +2,13 @@
 
 // - `filling` is how readily hollows fill in, as a percentage. The temperature has a say too.
 // - `lengthening` is how fast side branches grow, as a percentage. The six arms grow at 85.
-// - `budding` is how fast new branches start, wherever the vapor is above `bud_percent`.
-pub table Humidity | percent: Int | filling: Int | lengthening: Int | budding: Int
-    | bud_percent: Int {
-  arid      | 60  | 100 | 50 | 0 | 34
-  dry       | 70  | 80  | 64 | 5 | 35
-  fair      | 80  | 60  | 76 | 6 | 37
-  damp      | 90  | 42  | 83 | 7 | 40
-  saturated | 100 | 28  | 87 | 8 | 42
+// - `budding` is how fast new branches start where the vapor is rich.
+pub table Humidity | percent: Int | filling: Int | lengthening: Int | budding: Int {
+  arid             | 60           | 100          | 50               | 0
+  dry              | 70           | 80           | 64               | 5
+  fair             | 80           | 55           | 82               | 7
+  damp             | 90           | 36           | 90               | 8
+  saturated        | 100          | 22           | 96               | 8
 }
 
 // Mild air fills hollows in, which makes plates, and cold air leaves them open.

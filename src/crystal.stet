@@ -1,0 +1,156 @@
+// A crystal and the vapor around it. Only a twelfth of the lattice is stored, and every cell is
+// looked up by its Spot, so there's no way to write down a lopsided flake.
+import arrays
+import random
+import ./growth { Site, Vapor, frost_gain, frost_to_freeze, one_percent }
+import ./hex { Hex, Spot }
+import ./weather { Weather }
+
+// The vapor is followed for this many rings, counting from the outermost ice. Open air lies beyond.
+const margin = 7
+
+// The share of a cell's vapor that each icy neighbor draws out of it in a step.
+const uptake_percent = 2
+
+// Gusts make the open air thicker and thinner by turns, so that no two flakes are alike.
+const steps_per_gust = 140
+type GustPercent = Int where 75 <= it <= 125
+
+// The most that the open air's vapor changes in a step.
+const glide = 2 * one_percent
+
+pub type Frost = Int where 0 <= it < frost_to_freeze
+
+// Ice remembers the weather that it froze in.
+pub type Cell = air(vapor: Vapor, frost: Frost) | ice(Weather)
+
+pub type Crystal {
+  rings: List<List<Cell>>,       // by a Spot's ring, and then by its side
+  pub readonly reach: Size = 0,  // the outermost ring that has ice
+  pub readonly open_air: Vapor,
+  gust: GustPercent = 100,
+  steps: Size = 0,
+  rng: random.Rng,
+}
+  claim @rings.size <= @reach + margin
+  claim every ring in 0..@rings.size { @rings[ring].size == ring / 2 + 1 }
+
+// A speck of ice in still air.
+pub fn Crystal.new(weather: Weather, seed: u64) -> Crystal {
+  open_air = weather.humidity.percent * one_percent
+  rings = List.filled_by(
+    margin,
+    ring => List.filled(
+      ring / 2 + 1,
+      if ring == 0 { Cell.ice(weather) } else { Cell.air(open_air, 0) },
+    ),
+  )
+
+  Crystal { rings, open_air, rng: random.new(seed) }
+}
+
+pub fn Crystal.at(self, hex: Hex) -> Cell { @at_spot(hex.spot()) }
+
+pub fn Crystal.is_ice(self, hex: Hex) -> Bool { @at(hex) is :ice(_) }
+
+fn Crystal.at_spot(self, spot: Spot) -> Cell {
+  if spot.ring < @rings.size { @rings[spot.ring][spot.side] } else { :air(@open_air, 0) }
+}
+
+pub proof fn is_sixfold(crystal: Crystal, hex: Hex) {
+  claim crystal.at(hex.turned()) == crystal.at(hex)
+  claim crystal.at(hex.mirrored()) == crystal.at(hex)
+}
+
+// Whether all the earlier crystal's ice is still there, with the same tints.
+pub spec fn keeps_ice(earlier: Crystal, later: Crystal) -> Bool {
+  every spot: Spot {
+    if earlier.at_spot(spot) is :ice(_) { later.at_spot(spot) == earlier.at_spot(spot) }
+  }
+}
+
+// Whether a cell touches ice, and has vapor in it or beside it.
+spec fn Crystal.could_freeze(self, spot: Spot) -> Bool {
+  neighbors = spot.hex().neighbors()
+  neighbors.any(neighbor => @is_ice(neighbor))
+    and (has_vapor(@at_spot(spot)) or neighbors.any(neighbor => has_vapor(@at(neighbor))))
+}
+
+spec fn has_vapor(cell: Cell) -> Bool { cell is :air(vapor, _) and vapor > 0 }
+
+// Lets the vapor spread and freeze for one step.
+pub fn Crystal.step(edit self, weather: Weather) {
+  claim keeps_ice(old self, self)
+
+  // New ice has the current weather's tint, and forms only where there was both ice and vapor.
+  claim every spot: Spot {
+    if @at_spot(spot) is :ice(tint) and (old self).at_spot(spot) is not :ice(_) {
+      tint == weather and (old self).could_freeze(spot)
+    }
+  }
+
+  @rings = List.filled_by(@reach + margin, ring => {
+    List.filled_by(ring / 2 + 1, side => @next_cell(Spot { ring, side }, weather))
+  })
+
+  if @rings[@reach + 1].any(cell => cell is :ice(_)) { @reach += 1 }
+  @blow(weather)
+}
+
+// Moves the open air's vapor toward what the humidity and the gust call for.
+fn Crystal.blow(edit self, weather: Weather) {
+  if @steps % steps_per_gust == 0 { @gust = @rng.between(75, 125) }
+  @steps += 1
+
+  goal = weather.humidity.percent * one_percent * @gust / 100
+  @open_air = goal.clamp(@open_air - glide, @open_air + glide)
+}
+
+// What a cell will be after one more step.
+fn Crystal.next_cell(self, spot: Spot, weather: Weather) -> Cell {
+  claim if @at_spot(spot) is :ice(_) { result == @at_spot(spot) }
+  claim if result is :ice(tint) and @at_spot(spot) is not :ice(_) {
+    tint == weather and @could_freeze(spot)
+  }
+
+  cell = @at_spot(spot)
+  :air(vapor, frost) = cell else return cell
+  hex = spot.hex()
+  around = arrays.map(hex.neighbors(), neighbor => @at(neighbor))
+
+  // Vapor evens out among a cell and its neighbors, and can't pass through ice.
+  arriving: Vapor =
+    (vapor + around.sum(other => if other is :air(theirs, _) { theirs } else { vapor })) / 7
+  icy_count = around.count(other => other is :ice(_))
+  if icy_count == 0 { return :air(arriving, 0) }
+
+  gathered = frost + frost_gain(@site(hex), arriving, weather)
+  if gathered >= frost_to_freeze { return :ice(weather) }
+  :air(arriving * (100 - uptake_percent * icy_count) / 100, max(gathered, 0))
+}
+
+// The shape of the ice beside a cell that touches some.
+fn Crystal.site(self, hex: Hex) -> Site {
+  icy = arrays.map(hex.neighbors(), neighbor => @is_ice(neighbor))
+  var pieces = 0
+  for at in 0..6 {
+    if icy[at] and not icy[(at + 1) % 6] { pieces += 1 }
+  }
+
+  icy_count = icy.count(is_icy => is_icy)
+  match @roots(hex) {
+    [_] if hex.spot().side == 0 => :spine
+    _ if pieces > 1 => :gap
+    _ if icy_count >= 3 => :notch
+    [] => :lee
+    [_] if icy_count == 2 => :flank
+    [root] if @is_ice(Hex { q: 2 * root.q - hex.q, r: 2 * root.r - hex.r }) => :tip
+    [_] => :fork
+    else => :face
+  }
+}
+
+// The icy neighbors that are nearer to the center. There are two at most.
+pub fn Crystal.roots(self, hex: Hex) -> List<Hex> {
+  hex.neighbors().filter(neighbor => neighbor.ring() < hex.ring() and @is_ice(neighbor))
+}
