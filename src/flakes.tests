@@ -34,3 +34,37 @@ pub fn ice_of(crystal: Crystal) -> List<Hex> {
 
   ice
 }
+
+// The ice's characters in a drawing whose center is at this column and row.
+pub fn read_drawing(text: Str, column: Int, row: Int) -> Map<Hex, Char> {
+  var cells = Map<Hex, Char>()
+  for y, line in text.lines() {
+    for x, glyph in line.char_list() {
+      twice_q = x - column - (y - row)
+      if glyph is '-' | '\\' | '/' | '*' and twice_q % 2 == 0 {
+        cells[Hex { q: twice_q / 2, r: y - row }] = glyph
+      }
+    }
+  }
+
+  cells
+}
+
+// Whether a drawing looks the same after a sixth of a turn, which turns its strokes too.
+pub fn looks_sixfold(cells: Map<Hex, Char>) -> Bool {
+  cells.all(
+    (hex, glyph) => cells.get(hex.turned()) == match glyph {
+      '-' => '\\'
+      '\\' => '/'
+      '/' => '-'
+      else => glyph
+    }
+  )
+}
+
+// A flake that has grown three rings in each kind of weather.
+pub fn grown_through(spells: [Weather; 4], seed: u64) -> Crystal {
+  var crystal = Crystal.new(spells[0], seed)
+  for at, weather in spells { _ = grow_to(edit crystal, 3 * at + 3, weather) }
+  crystal
+}

@@ -1,0 +1,65 @@
+// The crystal as a line drawing. A cell is two columns from the next, and each row is shifted by
+// one column, so these strokes join up along the lattice's three directions.
+import ./crystal { Crystal }
+import ./hex { Hex }
+import ./weather { Weather }
+
+// The screen has box-drawing lines, and the text is ASCII so that it can be pasted anywhere.
+pub table Stroke | on_screen: Str | in_text: Str {
+  level          | "─"            | "-"
+  falling        | "\u{2572}"     | "\\"
+  rising         | "\u{2571}"     | "/"
+  plate          | "*"            | "*"
+}
+
+// How an icy cell looks. A solid one is part of a plate, or a rib that runs through one.
+pub data Ice { stroke: Stroke, is_solid: Bool, weather: Weather }
+
+// What a character shows: a cell, or the space between two cells of a row.
+pub type Place = cell(Hex) | between(west: Hex, east: Hex)
+
+// `column` and `row` are measured from the center.
+pub fn place_at(column: Int, row: Int) -> Place {
+  q = (column - row).floor_div(2)
+  if (column - row) % 2 == 0 { return :cell(Hex { q, r: row }) }
+  :between(Hex { q, r: row }, Hex { q: q + 1, r: row })
+}
+
+// Ice that hangs from one cell is a line toward that cell, and any other ice is a plate.
+pub fn ice_at(crystal: Crystal, hex: Hex) -> Ice? {
+  :ice(weather) = crystal.at(hex) else return none
+  stroke: Stroke = match crystal.roots(hex) {
+    [root] if root.r == hex.r => :level
+    [root] if root.q == hex.q => :falling
+    [_] => :rising
+    else => :plate
+  }
+
+  is_buried = hex.neighbors().count(neighbor => crystal.is_ice(neighbor)) >= 5
+  Ice { stroke, is_solid: stroke is :plate or is_buried, weather }
+}
+
+// The level stroke that carries on across the space between two cells, if there is one.
+pub fn joint(west: Ice?, east: Ice?) -> Ice? {
+  [try west, try east].first_where(ice => ice.stroke is :level)
+}
+
+// The whole flake, with no colors and no vapor.
+pub fn text(crystal: Crystal) -> Text {
+  var lines = ""
+  for row in -crystal.reach..=crystal.reach {
+    var line = ""
+    for column in -2 * crystal.reach..=2 * crystal.reach {
+      ice = match place_at(column, row) {
+        :cell(hex) => ice_at(crystal, hex)
+        :between(west, east) => joint(ice_at(crystal, west), ice_at(crystal, east))
+      }
+
+      line.add(ice?.stroke.in_text else " ")
+    }
+
+    lines.add("{line.trim_end()}\n")
+  }
+
+  lines
+}
