@@ -1,6 +1,7 @@
 // Helpers that grow and measure crystals.
 import ./crystal { Crystal }
 import ./hex { Hex }
+import ./sketch { Stroke }
 import ./weather { Weather }
 
 // Grows the crystal until it reaches this ring, and returns the steps that it took.
@@ -67,4 +68,11 @@ pub fn grown_through(spells: [Weather; 4], seed: u64) -> Crystal {
   var crystal = Crystal.new(spells[0], seed)
   for at, weather in spells { _ = grow_to(edit crystal, 3 * at + 3, weather) }
   crystal
+}
+
+// A screen's text, with its strokes written as they are in a saved flake.
+pub fn in_ascii(screen: Str) -> Text {
+  var text = copy screen
+  for stroke in Stroke.all { text = text.replace(stroke.on_screen, stroke.in_text) }
+  text
 }

@@ -1,0 +1,31 @@
+import ./flakes { grow_to, grown, grown_through, in_ascii, read_drawing }
+
+fn painted(scene: Scene, columns: Int, rows: Int) -> Text {
+  var frame = tui.Frame.new((columns, rows))
+  paint(edit frame, scene)
+  in_ascii(frame.text())
+}
+
+test "a flake that has just enough room is painted whole" (spells: [Weather; 4], seed: u64) {
+  crystal = grown_through(spells, seed)
+  expect room_in(49, 25) == crystal.reach and room_in(48, 25) == 11 and room_in(49, 24) == 11
+  screen = painted(Scene { crystal, weather: spells[3] }, 49, 25)
+  expect read_drawing(screen, 24, 12) == read_drawing(sketch.text(crystal), 24, 12)
+}
+
+test "ice is painted in the tint of the weather that it froze in" {
+  first = Weather { humidity: :arid, temperature: :mild }
+  second = Weather { humidity: :saturated, temperature: :bitter }
+  var crystal = grown(4, first)
+  _ = grow_to(edit crystal, 8, second)
+
+  scene = Scene { crystal, weather: Weather {} }
+  expect scene.cell_look(Hex { q: 3, r: 0 }).ink == tint(first)
+  expect scene.cell_look(Hex { q: 6, r: 0 }).ink == tint(second)
+}
+
+test "frost shows around the speck before anything freezes" {
+  var crystal = Crystal.new(Weather {}, 1)
+  for _ in 0..30 { crystal.step(Weather {}) }
+  expect painted(Scene { crystal, weather: Weather {} }, 5, 3).lines() == [" · ·", "· * ·", " · ·"]
+}
