@@ -1,0 +1,35 @@
+import ./sketch
+
+// Ticks until the flake fills its room, and returns how long that took.
+fn App.fill(edit self, room: Size) -> Duration {
+  var time = 0s
+  while @crystal.reach < room {
+    @tick(room)
+    time += tick_period
+    expect time < 10m
+  }
+
+  time
+}
+
+test "a window of any usual size fills in a few minutes" {
+  var app = App.new(1)
+  expect 2m <= app.fill(each(11, 20, 35)) <= 4m
+}
+
+test "the first ring comes within five seconds" {
+  var app = App.new(1)
+  for _ in 0..50 { app.tick(11) }
+  expect app.crystal.reach >= 1
+}
+
+test "a flake stops when it fills its room, and grows on when there's more" {
+  var app = App.new(1)
+  _ = app.fill(5)
+  full = sketch.text(app.crystal)
+  for _ in 0..1000 { app.tick(5) }
+  expect sketch.text(app.crystal) == full
+
+  _ = app.fill(6)
+  expect app.crystal.reach == 6
+}
