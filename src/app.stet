@@ -1,7 +1,7 @@
 // The program's state, and what time and the watcher can do to it. This module knows nothing about
 // the screen, apart from how much room it's told that there is.
 import ./crystal { Crystal, keeps_ice }
-import ./weather { Weather }
+import ./weather { Nudge, Weather }
 
 pub const tick_period = 100ms
 
@@ -35,3 +35,9 @@ pub fn App.tick(edit self, room: Size) {
 }
 
 fn App.speed(self) -> Size { 1 + max(0, early_rings - @crystal.reach) }
+
+pub fn App.nudge(edit self, nudge: Nudge) {
+  claim identical(@crystal, old @crystal)
+
+  @weather = @weather.nudged(nudge)
+}

@@ -1,18 +1,97 @@
 // What the screen shows, and what each key does.
 import extra/term_ui as ui
+import extra/tui { Run, Style }
 import ./app { App, tick_period }
+import ./layout { Layout, panel_columns }
+import ./palette { night, tint, white }
 import ./sky { Scene }
+import ./weather { Humidity, Temperature, Weather }
+
+const faint = Style { color: night.toward(white, 55).color(), background: night.color() }
+const bright = Style { ..faint, color: white.color() }
+
+// Each key's name, and what it does.
+const key_help: List<(Text, Text)> = [("↑↓", "humidity"), ("←→", "warmth"), ("q", "quit")]
 
 // This runs again after every key or timer, so change the state only inside a handler, such as
 // `if ui.is_pressed(…)` or `if ui.every(…)`.
 pub fn show(edit app: App) {
+  handle_keys(edit app)
   ui.with_size((columns, rows) => {
-    if ui.every("grow", tick_period) { app.tick(sky.room_in(columns, rows)) }
-    ui.canvas((edit frame) => sky.paint(edit frame, Scene {
-      crystal: app.crystal,
-      weather: app.weather,
-    }))
-  })
+    layout = Layout(columns, rows)
+    if ui.every("grow", tick_period) { app.tick(layout.room) }
 
+    ui.column(height: :fill, style: faint, () => {
+      if layout.has_panels { sky_between_panels(app) } else { sky_above_footer(app) }
+      ui.label(status(app, layout.room), align: :center)
+    })
+  })
+}
+
+fn handle_keys(edit app: App) {
+  if ui.is_pressed(:up) { app.nudge(:damper) }
+  if ui.is_pressed(:down) { app.nudge(:drier) }
+  if ui.is_pressed(:right) { app.nudge(:warmer) }
+  if ui.is_pressed(:left) { app.nudge(:colder) }
   if ui.is_pressed(:char('q')) { ui.quit() }
+}
+
+fn sky_between_panels(app: App) {
+  ui.row(height: :fill, () => {
+    side_panel(() => {
+      ui.label("Humidity {app.weather.humidity.percent}%")
+      gauge(Humidity.all.map(humidity => Weather { ..app.weather, humidity }), app.weather)
+      ui.label("")
+      ui.label("Air at {app.weather.temperature.celsius}°C")
+      gauge(Temperature.all.map(temperature => Weather { ..app.weather, temperature }), app.weather)
+    })
+
+    show_sky(app)
+    side_panel(
+      () => for (key, action) in key_help {
+        ui.styled_text(
+          [Run { text: key.pad_start(5), style: bright }, Run { text: " {action}" }],
+          wraps: false,
+        )
+      }
+    )
+  })
+}
+
+fn side_panel(children: fn()) {
+  ui.column(width: :fixed(panel_columns), padding: (1, 1), children: children)
+}
+
+// A scale of settings, each in the tint that it would give to new ice.
+fn gauge(settings: [Weather], current: Weather) {
+  ui.styled_text(
+    settings.map(setting => Run {
+      text: if setting == current { "█ " } else { "▂ " },
+      style: Style { color: tint(setting).color() },
+    }),
+    wraps: false,
+  )
+}
+
+fn sky_above_footer(app: App) {
+  show_sky(app)
+  weather = app.weather
+  ui.label(
+    "Humidity {weather.humidity.percent}%  Air at {weather.temperature.celsius}°C",
+    style: Style { color: tint(weather).color() },
+    align: :center,
+  )
+
+  ui.label(key_help.map(((key, action)) => "{key} {action}").join("  "), align: :center)
+}
+
+fn show_sky(app: App) {
+  ui.canvas((edit frame) => sky.paint(edit frame, Scene {
+    crystal: app.crystal,
+    weather: app.weather,
+  }))
+}
+
+fn status(app: App, room: Size) -> Text {
+  if app.crystal.reach >= room { "Fully grown" } else { "Growing {app.weather.habit()}" }
 }

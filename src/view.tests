@@ -1,4 +1,5 @@
 import ./flakes { in_ascii }
+import ./hex { Hex }
 
 // The program in a window with no terminal behind it.
 type Window { app: App, session: ui.Session }
@@ -21,9 +22,40 @@ fn Window.wait(edit self, time: Duration) {
   }
 }
 
+const up = "\x1b[A"
+const down = "\x1b[B"
+const right = "\x1b[C"
+const left = "\x1b[D"
+
+// Returns the screen after these keys.
+fn Window.press(edit self, keys: Str) -> Text {
+  @session.send_keys(keys)
+  @text()
+}
+
 test "a speck appears, and grows by itself" {
   var window = Window.new(80, 24)
   expect window.text().count("*") == 1
   window.wait(5s)
   expect window.text().contains("--*--")
+}
+
+test "the arrows nudge the weather, as far as the ends of its scales" {
+  var window = Window.new(each(80, 60), 24)
+  expect window.text().contains("Humidity 90%") and window.text().contains("-14°C")
+  expect window.press(down).contains("Humidity 80%")
+  expect window.press(right).contains("-11°C")
+  expect window.press(up.repeat(9)).contains("Humidity 100%")
+  expect window.press(left.repeat(9)).contains("-20°C")
+  expect window.press(down.repeat(9)).contains("Growing thin arms")
+  expect window.press(right.repeat(9)).contains("Growing broad plates")
+  expect window.app.weather == Weather { humidity: :arid, temperature: :mild }
+}
+
+test "a nudge tints the ice that forms after it" {
+  var window = Window.new(80, 24)
+  _ = window.press(down)
+  window.wait(5s)
+  expect window.app.crystal.at(Hex { q: 0, r: 0 }) == :ice(Weather { humidity: :damp })
+  expect window.app.crystal.at(Hex { q: 1, r: 0 }) == :ice(Weather { humidity: :fair })
 }

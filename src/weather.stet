@@ -23,3 +23,33 @@ pub table Temperature | celsius: Int | filling: Int {
 }
 
 pub data Weather { humidity: Humidity = :damp, temperature: Temperature = :cold }
+
+pub type Nudge = damper | drier | warmer | colder
+
+// The weather one setting further on. At the end of a scale, it stays as it is.
+pub fn Weather.nudged(self, nudge: Nudge) -> Weather {
+  match nudge {
+    :damper => Weather { ..self, humidity: Humidity.all.get(Int(@humidity) + 1) else @humidity }
+    :drier => Weather { ..self, humidity: Humidity.all.get(Int(@humidity) - 1) else @humidity }
+    :warmer => Weather {
+      ..self,
+      temperature: Temperature.all.get(Int(@temperature) + 1) else @temperature,
+    }
+    :colder => Weather {
+      ..self,
+      temperature: Temperature.all.get(Int(@temperature) - 1) else @temperature,
+    }
+  }
+}
+
+// Roughly what this weather grows, as a hint for the watcher.
+pub fn Weather.habit(self) -> Str {
+  filling = @humidity.filling * @temperature.filling / 100
+  if filling >= 65 { return "broad plates" }
+  if filling >= 35 { return "wide petals" }
+  match @humidity {
+    :arid => "thin arms"
+    :dry => "sparse branches"
+    :fair | :damp | :saturated => "feathery branches"
+  }
+}
