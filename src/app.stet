@@ -12,9 +12,13 @@ const work_per_step = 20
 // The first rings come sooner, so that there's something to see.
 const early_rings = 3
 
+const fast_speed = 8
+
 pub type App {
   pub readonly crystal: Crystal,
   pub readonly weather: Weather = Weather {},
+  pub is_paused: Bool = false,
+  pub is_fast: Bool = false,
   work: Size = 0,
 }
 
@@ -25,8 +29,9 @@ pub fn App.tick(edit self, room: Size) {
   // No size of window costs the crystal any ice, and it never outgrows its window.
   claim keeps_ice(old @crystal, @crystal)
   claim @crystal.reach <= max(room, old @crystal.reach)
+  claim if old @is_paused { identical(self, old self) }
 
-  if @crystal.reach >= room { return }
+  if @is_paused or @crystal.reach >= room { return }
   @work += room * @speed()
   while @work >= work_per_step and @crystal.reach < room {
     @crystal.step(@weather)
@@ -34,10 +39,19 @@ pub fn App.tick(edit self, room: Size) {
   }
 }
 
-fn App.speed(self) -> Size { 1 + max(0, early_rings - @crystal.reach) }
+fn App.speed(self) -> Size {
+  if @is_fast { fast_speed } else { 1 + max(0, early_rings - @crystal.reach) }
+}
 
 pub fn App.nudge(edit self, nudge: Nudge) {
   claim identical(@crystal, old @crystal)
 
   @weather = @weather.nudged(nudge)
+}
+
+// Begins a new speck in the same weather.
+pub fn App.start_again(edit self, seed: u64) {
+  @crystal = Crystal.new(@weather, seed)
+  @is_paused = false
+  @work = 0
 }

@@ -35,6 +35,8 @@ pub type Crystal {
   claim @rings.size <= @reach + margin
   claim every ring in 0..@rings.size { @rings[ring].size == ring / 2 + 1 }
 
+pub fn fresh_seed() -> u64 { u64(Random.below(Int.max_value())) }
+
 // A speck of ice in still air.
 pub fn Crystal.new(weather: Weather, seed: u64) -> Crystal {
   open_air = weather.humidity.percent * one_percent

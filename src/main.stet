@@ -7,6 +7,7 @@ import screen_io { ScreenIo }
 import terminal
 import extra/term_ui as ui
 import ./app { App }
+import ./crystal
 import ./view
 
 // Grows a snow crystal while you nudge the weather. The keys are listed on the screen.
@@ -32,7 +33,7 @@ fn run_on_screen(edit app: App) -> ui.Ending {
 
 fn main() -> u8 {
   _ = cli.read<Options>("snow") catch e { return cli.report(e) }
-  var app = App.new(u64(Random.below(Int.max_value())))
+  var app = App.new(crystal.fresh_seed())
   ending = run_on_screen(edit app) catch e {
     return io.report(1, "snow: can't use the terminal: {e}")
   }

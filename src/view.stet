@@ -2,6 +2,7 @@
 import extra/term_ui as ui
 import extra/tui { Run, Style }
 import ./app { App, tick_period }
+import ./crystal
 import ./layout { Layout, panel_columns }
 import ./palette { night, tint, white }
 import ./sky { Scene }
@@ -11,7 +12,14 @@ const faint = Style { color: night.toward(white, 55).color(), background: night.
 const bright = Style { ..faint, color: white.color() }
 
 // Each key's name, and what it does.
-const key_help: List<(Text, Text)> = [("↑↓", "humidity"), ("←→", "warmth"), ("q", "quit")]
+const key_help: List<(Text, Text)> = [
+  ("↑↓", "humidity"),
+  ("←→", "warmth"),
+  ("space", "pause"),
+  ("f", "fast"),
+  ("n", "new flake"),
+  ("q", "quit"),
+]
 
 // This runs again after every key or timer, so change the state only inside a handler, such as
 // `if ui.is_pressed(…)` or `if ui.every(…)`.
@@ -33,6 +41,9 @@ fn handle_keys(edit app: App) {
   if ui.is_pressed(:down) { app.nudge(:drier) }
   if ui.is_pressed(:right) { app.nudge(:warmer) }
   if ui.is_pressed(:left) { app.nudge(:colder) }
+  if ui.is_pressed(:char(' ')) { app.is_paused = not app.is_paused }
+  if ui.is_pressed(:char('f')) { app.is_fast = not app.is_fast }
+  if ui.is_pressed(:char('n')) { app.start_again(crystal.fresh_seed()) }
   if ui.is_pressed(:char('q')) { ui.quit() }
 }
 
@@ -93,5 +104,7 @@ fn show_sky(app: App) {
 }
 
 fn status(app: App, room: Size) -> Text {
-  if app.crystal.reach >= room { "Fully grown" } else { "Growing {app.weather.habit()}" }
+  if app.is_paused { return "Paused" }
+  if app.crystal.reach >= room { return "Fully grown" }
+  "Growing {app.weather.habit()}{if app.is_fast { ", fast" } else { "" }}"
 }

@@ -59,3 +59,32 @@ test "a nudge tints the ice that forms after it" {
   expect window.app.crystal.at(Hex { q: 0, r: 0 }) == :ice(Weather { humidity: :damp })
   expect window.app.crystal.at(Hex { q: 1, r: 0 }) == :ice(Weather { humidity: :fair })
 }
+
+test "space pauses, and then resumes" {
+  var window = Window.new(80, 24)
+  paused = window.press(" ")
+  window.wait(5s)
+  expect paused.contains("Paused") and window.text() == paused
+
+  _ = window.press(" ")
+  window.wait(5s)
+  expect window.text().contains("--*--")
+}
+
+test "f hurries the flake along, until it's pressed again" {
+  var window = Window.new(80, 24)
+  expect window.press("f").contains(", fast")
+  expect not window.press("f").contains(", fast")
+
+  _ = window.press("f")
+  window.wait(30s)
+  expect window.text().contains("Fully grown") and window.app.crystal.reach == 11
+}
+
+test "n starts again from a speck, in the same weather" {
+  var window = Window.new(80, 24)
+  window.wait(5s)
+  screen = window.press("{down} n")
+  expect screen.contains("Growing") and window.app.crystal.reach == 0
+  expect window.app.crystal.at(Hex { q: 0, r: 0 }) == :ice(Weather { humidity: :fair })
+}
