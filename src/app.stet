@@ -19,6 +19,8 @@ pub type App {
   pub readonly weather: Weather = Weather {},
   pub is_paused: Bool = false,
   pub is_fast: Bool = false,
+  pub shows_vapor: Bool = false,
+  pub readonly ticks: Size = 0,  // leaving out those that were paused
   work: Size = 0,
 }
 
@@ -31,7 +33,10 @@ pub fn App.tick(edit self, room: Size) {
   claim @crystal.reach <= max(room, old @crystal.reach)
   claim if old @is_paused { identical(self, old self) }
 
-  if @is_paused or @crystal.reach >= room { return }
+  if @is_paused { return }
+  @ticks += 1
+
+  if @crystal.reach >= room { return }
   @work += room * @speed()
   while @work >= work_per_step and @crystal.reach < room {
     @crystal.step(@weather)

@@ -9,6 +9,7 @@ pub type Percent = Int where 0 <= it <= 100
 fn rgb(red: u8, green: u8, blue: u8) -> Rgb { Rgb { red, green, blue } }
 
 pub const night = rgb(6, 9, 20)
+pub const mist = rgb(84, 104, 140)
 pub const white = rgb(250, 252, 255)
 
 pub fn Rgb.color(self) -> tui.Color { :rgb(@red, @green, @blue) }

@@ -25,9 +25,13 @@ pub fn place_at(column: Int, row: Int) -> Place {
   :between(Hex { q, r: row }, Hex { q: q + 1, r: row })
 }
 
-// Ice that hangs from one cell is a line toward that cell, and any other ice is a plate.
-pub fn ice_at(crystal: Crystal, hex: Hex) -> Ice? {
+fn ice_at(crystal: Crystal, hex: Hex) -> Ice? {
   :ice(weather) = crystal.at(hex) else return none
+  ice_shape(crystal, hex, weather)
+}
+
+// Ice that hangs from one cell is a line toward that cell, and any other ice is a plate.
+pub fn ice_shape(crystal: Crystal, hex: Hex, weather: Weather) -> Ice {
   stroke: Stroke = match crystal.roots(hex) {
     [root] if root.r == hex.r => :level
     [root] if root.q == hex.q => :falling

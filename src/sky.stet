@@ -1,14 +1,23 @@
 // Paints the crystal and the air around it.
+import random
 import extra/tui
-import ./crystal { Crystal }
-import ./growth { frost_to_freeze }
-import ./hex { Hex }
-import ./palette { Rgb, night, tint }
+import ./crystal { Crystal, Frost }
+import ./growth { Vapor, frost_to_freeze, one_percent }
+import ./hex { Hex, Spot }
+import ./palette { Rgb, mist, night, tint, white }
 import ./sketch { Ice, Place }
 import ./weather { Weather }
 
-// All that there is to paint. Frost takes the tint of `weather`.
-pub data Scene { crystal: read Crystal, weather: Weather }
+const ticks_per_drift = 7
+const cells_per_mote = 22  // in saturated air
+
+// All that there is to paint. Frost takes the tint of `weather`, and `ticks` moves the motes.
+pub data Scene {
+  crystal: read Crystal,
+  weather: Weather,
+  shows_vapor: Bool = false,
+  ticks: Size = 0,
+}
 
 // How one character looks. `ice` is what it shows of the crystal.
 data Look { glyph: Str = " ", ink: Rgb = night, paper: Rgb = night, ice: Ice? = none }
@@ -42,15 +51,49 @@ fn look_between(west: Look, east: Look) -> Look {
 }
 
 fn Scene.cell_look(self, hex: Hex) -> Look {
-  if sketch.ice_at(@crystal, hex) is some(ice) { return ice_look(ice) }
+  match @crystal.at(hex) {
+    :ice(weather) => ice_look(sketch.ice_shape(@crystal, hex, weather))
+    :air(vapor, frost) => @air_look(hex.spot(), vapor, frost)
+  }
+}
 
-  // Frost brightens as it gathers, which shows where the flake will grow next.
-  if @crystal.at(hex) is :air(_, frost) and frost >= frost_to_freeze / 8 {
-    eighths = frost * 8 / frost_to_freeze
-    return Look { glyph: "·", ink: night.toward(tint(@weather), 30 + 10 * eighths) }
+fn Scene.air_look(self, spot: Spot, vapor: Vapor, frost: Frost) -> Look {
+  backdrop = if @shows_vapor {
+    vapor_look(vapor)
+  } else if has_mote(spot, vapor, @ticks) {
+    Look { glyph: ".", ink: mist }
+  } else {
+    Look {}
   }
 
-  Look {}
+  // Frost brightens as it gathers, which shows where the flake will grow next.
+  eighths = frost * 8 / frost_to_freeze
+  if eighths == 0 { return backdrop }
+  Look { ..backdrop, glyph: "·", ink: backdrop.paper.toward(tint(@weather), 30 + 10 * eighths) }
+}
+
+// Thicker vapor is a lighter mist. The glyph says the same, for a terminal with few colors.
+fn vapor_look(vapor: Vapor) -> Look {
+  percent = vapor / one_percent
+  glyph = match percent {
+    0..=14 => " "
+    15..=44 => "."
+    45..=74 => ":"
+    else => "~"
+  }
+
+  // Shading in steps means that little has to be sent to the terminal for each frame.
+  paper = night.toward(mist, percent / 6 * 4)
+  Look { glyph, ink: paper.toward(white, 22), paper }
+}
+
+// Motes drift in along each arm's lanes, and fade away where the vapor is thin. They're only for
+// show, and are as symmetric as the flake.
+fn has_mote(spot: Spot, vapor: Vapor, ticks: Size) -> Bool {
+  // The lanes move at different moments, so that the sky doesn't jump all at once.
+  start = spot.ring + (ticks + 3 * spot.side) / ticks_per_drift
+  var rng = random.new(i128(start) * (1 << 32) + spot.side)
+  rng.below(cells_per_mote * 100 * one_percent) < vapor
 }
 
 // Plates are like tinted glass, and lines have a faint glow.

@@ -29,3 +29,18 @@ test "frost shows around the speck before anything freezes" {
   for _ in 0..30 { crystal.step(Weather {}) }
   expect painted(Scene { crystal, weather: Weather {} }, 5, 3).lines() == [" · ·", "· * ·", " · ·"]
 }
+
+test "revealed vapor is darker between the arms than in the open" {
+  crystal = grown(11, Weather { humidity: :arid, temperature: :bitter })
+  scene = Scene { crystal, weather: Weather {}, shows_vapor: true }
+  shades = [2, 5, 12].map(q => scene.cell_look(Hex { q, r: q }).paper.blue)
+  expect shades[0] < shades[1] < shades[2]
+}
+
+test "motes drift toward the center, and there are more in thicker vapor" {
+  full: Vapor = 100 * one_percent
+  rings = List.filled_by(500, ring => ring + 1)
+  motes = rings.filter(ring => has_mote(Spot { ring, side: 0 }, full, 0))
+  expect motes.all(ring => has_mote(Spot { ring: ring - 1, side: 0 }, full, ticks_per_drift))
+  expect rings.count(ring => has_mote(Spot { ring, side: 0 }, full / 4, 0)) < motes.size
+}

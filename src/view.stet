@@ -16,6 +16,7 @@ const key_help: List<(Text, Text)> = [
   ("↑↓", "humidity"),
   ("←→", "warmth"),
   ("space", "pause"),
+  ("v", "vapor"),
   ("f", "fast"),
   ("n", "new flake"),
   ("q", "quit"),
@@ -42,6 +43,7 @@ fn handle_keys(edit app: App) {
   if ui.is_pressed(:right) { app.nudge(:warmer) }
   if ui.is_pressed(:left) { app.nudge(:colder) }
   if ui.is_pressed(:char(' ')) { app.is_paused = not app.is_paused }
+  if ui.is_pressed(:char('v')) { app.shows_vapor = not app.shows_vapor }
   if ui.is_pressed(:char('f')) { app.is_fast = not app.is_fast }
   if ui.is_pressed(:char('n')) { app.start_again(crystal.fresh_seed()) }
   if ui.is_pressed(:char('q')) { ui.quit() }
@@ -97,10 +99,14 @@ fn sky_above_footer(app: App) {
 }
 
 fn show_sky(app: App) {
-  ui.canvas((edit frame) => sky.paint(edit frame, Scene {
+  scene = Scene {
     crystal: app.crystal,
     weather: app.weather,
-  }))
+    shows_vapor: app.shows_vapor,
+    ticks: app.ticks,
+  }
+
+  ui.canvas((edit frame) => sky.paint(edit frame, scene))
 }
 
 fn status(app: App, room: Size) -> Text {

@@ -88,3 +88,10 @@ test "n starts again from a speck, in the same weather" {
   expect screen.contains("Growing") and window.app.crystal.reach == 0
   expect window.app.crystal.at(Hex { q: 0, r: 0 }) == :ice(Weather { humidity: :fair })
 }
+
+test "v reveals the vapor, and then hides it" {
+  var window = Window.new(80, 24)
+  before = window.text()
+  expect not before.contains("~") and window.press("v").contains("~ ~ ~")
+  expect window.press("v") == before
+}
