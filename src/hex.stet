@@ -48,3 +48,28 @@ pub proof fn symmetric_cells_share_a_spot(hex: Hex) {
   claim hex.turned().spot() == hex.spot()
   claim hex.mirrored().spot() == hex.spot()
 }
+
+// This cell, moved outward by the ratio `to / from`. Only the two smaller coordinates are scaled,
+// so the rounding treats every arm alike, and a straight branch stays straight.
+pub fn Hex.stretched(self, from: Size, to: Size) -> Hex {
+  require from > 0
+
+  (q, r, s) = (stretch(@q, from, to), stretch(@r, from, to), stretch(@s(), from, to))
+  if @q.abs() == @ring() { return Hex { q: -r - s, r } }
+  if @r.abs() == @ring() { return Hex { q, r: -q - s } }
+  Hex { q, r }
+}
+
+// Rounds away from 0.
+fn stretch(coordinate: Int, from: Size, to: Size) -> Int {
+  require from > 0
+
+  distance = (coordinate.abs() * to).ceil_div(from)
+  if coordinate < 0 { -distance } else { distance }
+}
+
+pub proof fn stretching_keeps_symmetry(hex: Hex, from: Size, to: Size) {
+  require from > 0
+  claim hex.turned().stretched(from, to) == hex.stretched(from, to).turned()
+  claim hex.mirrored().stretched(from, to) == hex.stretched(from, to).mirrored()
+}

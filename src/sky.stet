@@ -25,23 +25,34 @@ data Look { glyph: Str = " ", ink: Rgb = night, paper: Rgb = night, ice: Ice? = 
 // The reach of the largest flake that fits in this many columns and rows.
 pub fn room_in(columns: Int, rows: Int) -> Size { max(0, min((columns - 1) / 4, (rows - 1) / 2)) }
 
-// Fills the frame, with the crystal in the middle.
+// Fills the frame, with the crystal in the middle. One that doesn't fit is reduced.
 pub fn paint(edit frame: tui.Frame, scene: Scene) {
   (middle_column, middle_row) = ((frame.columns - 1) / 2, (frame.rows - 1) / 2)
+  room = room_in(frame.columns, frame.rows)
   for row in 0..frame.rows {
     for column in 0..frame.columns {
-      look = scene.look(sketch.place_at(column - middle_column, row - middle_row))
+      look = scene.look(sketch.place_at(column - middle_column, row - middle_row), room)
       style = tui.Style { color: look.ink.color(), background: look.paper.color() }
       frame.put(column, row, look.glyph, style)
     }
   }
 }
 
-fn Scene.look(self, place: Place) -> Look {
+fn Scene.look(self, place: Place, room: Size) -> Look {
   match place {
-    :cell(hex) => @cell_look(hex)
-    :between(west, east) => look_between(@cell_look(west), @cell_look(east))
+    :cell(hex) => @cell_look(@shown_at(hex, room))
+    :between(west, east) =>
+      look_between(@cell_look(@shown_at(west, room)), @cell_look(@shown_at(east, room)))
   }
+}
+
+// The crystal's cell that's shown at this cell of the screen.
+fn Scene.shown_at(self, hex: Hex, room: Size) -> Hex {
+  reach = @crystal.reach
+  if reach <= room { return hex }
+
+  // With room for only the center, the first ring has to land beyond the ice.
+  if room == 0 { hex.stretched(1, reach + 1) } else { hex.stretched(room, reach) }
 }
 
 fn look_between(west: Look, east: Look) -> Look {

@@ -1,4 +1,4 @@
-import ./flakes { grow_to, grown, grown_through, in_ascii, read_drawing }
+import ./flakes { grow_to, grown, grown_through, in_ascii, looks_sixfold, read_drawing }
 
 fn painted(scene: Scene, columns: Int, rows: Int) -> Text {
   var frame = tui.Frame.new((columns, rows))
@@ -43,4 +43,22 @@ test "motes drift toward the center, and there are more in thicker vapor" {
   motes = rings.filter(ring => has_mote(Spot { ring, side: 0 }, full, 0))
   expect motes.all(ring => has_mote(Spot { ring: ring - 1, side: 0 }, full, ticks_per_drift))
   expect rings.count(ring => has_mote(Spot { ring, side: 0 }, full / 4, 0)) < motes.size
+}
+
+test "a flake that's too large is reduced to fit, and is still sixfold" (
+  spells: [Weather; 4],
+  seed: u64,
+) {
+  scene = Scene { crystal: grown_through(spells, seed), weather: spells[3] }
+  for room in 0..12 {
+    // The frame is wide, so that ice which was left out of the reduction would show.
+    cells = read_drawing(painted(scene, 61, 2 * room + 1), 30, room)
+    expect cells.has(Hex { q: 0, r: 0 }) and cells.all((hex, _) => hex.ring() <= room)
+    expect looks_sixfold(cells)
+  }
+}
+
+test "reduced arms still reach the edge" {
+  crystal = grown(11, Weather { humidity: :arid, temperature: :bitter })
+  expect painted(Scene { crystal, weather: Weather {} }, 13, 7).lines()[3] == "------*------"
 }

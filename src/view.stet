@@ -111,6 +111,7 @@ fn show_sky(app: App) {
 
 fn status(app: App, room: Size) -> Text {
   if app.is_paused { return "Paused" }
-  if app.crystal.reach >= room { return "Fully grown" }
+  if app.crystal.reach > room { return "Shown reduced: enlarge the window" }
+  if app.crystal.reach == room { return "Fully grown" }
   "Growing {app.weather.habit()}{if app.is_fast { ", fast" } else { "" }}"
 }

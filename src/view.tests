@@ -1,5 +1,6 @@
-import ./flakes { in_ascii }
+import ./flakes { ice_of, in_ascii, looks_sixfold, read_drawing }
 import ./hex { Hex }
+import ./sketch
 
 // The program in a window with no terminal behind it.
 type Window { app: App, session: ui.Session }
@@ -31,6 +32,18 @@ const left = "\x1b[D"
 fn Window.press(edit self, keys: Str) -> Text {
   @session.send_keys(keys)
   @text()
+}
+
+fn Window.resize(edit self, columns: Int, rows: Int) -> Text {
+  @session.resize((columns, rows))
+  @text()
+}
+
+// The ice that's on a screen of this size. The temperature's minus sign isn't ice.
+fn Window.flake(edit self, columns: Size, rows: Size) -> Map<Hex, Char> {
+  sky_rows = rows - if Layout(columns, rows).has_panels { 1 } else { 3 }
+  sky = @text().lines().first_items(sky_rows).join("\n").replace("at -", "at  ")
+  read_drawing(sky, (columns - 1) / 2, (sky_rows - 1) / 2)
 }
 
 test "a speck appears, and grows by itself" {
@@ -94,4 +107,53 @@ test "v reveals the vapor, and then hides it" {
   before = window.text()
   expect not before.contains("~") and window.press("v").contains("~ ~ ~")
   expect window.press("v") == before
+}
+
+test "a crystal outlasts a small window, and then grows on" {
+  var window = Window.new(80, 24)
+  _ = window.press("f")
+  window.wait(12s)
+  before = sketch.text(window.app.crystal)
+  expect 5 <= window.app.crystal.reach < 11
+
+  expect window.resize(40, 10).contains("Shown reduced")
+  for (columns, rows) in [(40, 10), (3, 50), (50, 2), (1, 1), (0, 0)] {
+    _ = window.resize(columns, rows)
+    window.wait(2s)
+  }
+
+  _ = window.resize(80, 24)
+  reach = window.app.crystal.reach
+  expect window.flake(80, 24) == read_drawing(before, 2 * reach, reach)
+  window.wait(5s)
+  expect window.app.crystal.reach > reach
+}
+
+type Columns = Int where 0 <= it <= 90
+type Rows = Int where 4 <= it <= 26
+type KeyNumber = Int where 0 <= it < 7
+type Fiddle = press(KeyNumber) | resize(Columns, Rows) | wait
+
+test "whatever the watcher does, the screen shows a sixfold flake and no ice is lost" (
+  fiddles: [Fiddle; 12],
+) {
+  var window = Window.new(80, 24), size: (Size, Size) = (80, 24)
+  _ = window.press("f")
+  for fiddle in fiddles {
+    before = window.app.crystal
+    match fiddle {
+      :press(number) => _ = window.press([up, down, left, right, " ", "v", "f"][number])
+      :resize(columns, rows) => {
+        size = (columns, rows)
+        _ = window.resize(columns, rows)
+      }
+      :wait => for _ in 0..30 { window.app.tick(11) }
+    }
+
+    window.wait(tick_period)
+    expect ice_of(before).all(hex => window.app.crystal.at(hex) == before.at(hex))
+
+    cells = window.flake(size.0, size.1)
+    expect looks_sixfold(cells) and (size.0 == 0 or cells.has(Hex { q: 0, r: 0 }))
+  }
 }
