@@ -21,6 +21,7 @@ pub type App {
   pub is_fast: Bool = false,
   pub shows_vapor: Bool = false,
   pub readonly ticks: Size = 0,  // leaving out those that were paused
+  pub notice: Text? = none,      // news for the watcher, which the screen clears after a while
   work: Size = 0,
 }
 

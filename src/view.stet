@@ -1,6 +1,7 @@
 // What the screen shows, and what each key does.
 import extra/term_ui as ui
 import extra/tui { Run, Style }
+import ./album
 import ./app { App, tick_period }
 import ./crystal
 import ./layout { Layout, panel_columns }
@@ -11,6 +12,8 @@ import ./weather { Humidity, Temperature, Weather }
 const faint = Style { color: night.toward(white, 55).color(), background: night.color() }
 const bright = Style { ..faint, color: white.color() }
 
+const notice_time = 4s
+
 // Each key's name, and what it does.
 const key_help: List<(Text, Text)> = [
   ("↑↓", "humidity"),
@@ -18,6 +21,7 @@ const key_help: List<(Text, Text)> = [
   ("space", "pause"),
   ("v", "vapor"),
   ("f", "fast"),
+  ("s", "save"),
   ("n", "new flake"),
   ("q", "quit"),
 ]
@@ -26,6 +30,8 @@ const key_help: List<(Text, Text)> = [
 // `if ui.is_pressed(…)` or `if ui.every(…)`.
 pub fn show(edit app: App) {
   handle_keys(edit app)
+  if app.notice is some(notice) and ui.after(notice, notice_time) { app.notice = none }
+
   ui.with_size((columns, rows) => {
     layout = Layout(columns, rows)
     if ui.every("grow", tick_period) { app.tick(layout.room) }
@@ -45,8 +51,15 @@ fn handle_keys(edit app: App) {
   if ui.is_pressed(:char(' ')) { app.is_paused = not app.is_paused }
   if ui.is_pressed(:char('v')) { app.shows_vapor = not app.shows_vapor }
   if ui.is_pressed(:char('f')) { app.is_fast = not app.is_fast }
+  if ui.is_pressed(:char('s')) { app.notice = save(app) }
   if ui.is_pressed(:char('n')) { app.start_again(crystal.fresh_seed()) }
   if ui.is_pressed(:char('q')) { ui.quit() }
+}
+
+// Saves the flake, and says how that went.
+fn save(app: App) -> Text {
+  name = album.save(app.crystal) catch e { return "Not saved: {e}" }
+  "Saved {name}"
 }
 
 fn sky_between_panels(app: App) {
@@ -110,6 +123,7 @@ fn show_sky(app: App) {
 }
 
 fn status(app: App, room: Size) -> Text {
+  if app.notice is some(notice) { return notice }
   if app.is_paused { return "Paused" }
   if app.crystal.reach > room { return "Shown reduced: enlarge the window" }
   if app.crystal.reach == room { return "Fully grown" }

@@ -1,6 +1,10 @@
+import io
+import system { FakeDisk }
 import ./flakes { ice_of, in_ascii, looks_sixfold, read_drawing }
 import ./hex { Hex }
 import ./sketch
+
+with Fs, Disk, FileInfo, FileControl = FakeDisk.new()
 
 // The program in a window with no terminal behind it.
 type Window { app: App, session: ui.Session }
@@ -156,4 +160,27 @@ test "whatever the watcher does, the screen shows a sixfold flake and no ice is 
     cells = window.flake(size.0, size.1)
     expect looks_sixfold(cells) and (size.0 == 0 or cells.has(Hex { q: 0, r: 0 }))
   }
+}
+
+test "s saves the whole flake, even from a small window, and says so for a while" {
+  var window = Window.new(80, 24)
+  _ = window.press("f")
+  window.wait(12s)
+  on_screen = window.flake(80, 24)
+  reach = window.app.crystal.reach
+
+  _ = window.resize(40, 8)
+  expect window.press("s").contains("Saved snowflake-1.txt")
+  expect read_drawing(io.read_text("snowflake-1.txt"), 2 * reach, reach) == on_screen
+  window.wait(5s)
+  expect not window.text().contains("Saved")
+}
+
+test "a save that fails says why, and the flake grows on" {
+  var window = Window.new(80, 24)
+  Fs.free_bytes = 0
+  screen = window.press("s")
+  expect screen.contains("Not saved: ") and screen.contains("full")
+  window.wait(5s)
+  expect window.text().contains("--*--")
 }

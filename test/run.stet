@@ -2,6 +2,7 @@
 //
 // Keep this to starting, a key or two and quitting. Test whole screens with a ui.Session.
 import exec
+import io
 import net
 import settings
 import tasks
@@ -30,6 +31,9 @@ fn main() {
   var screen = tui.Pane.new(80, 24, 0)
   wait_for(terminal, edit screen, "*")
   wait_for(terminal, edit screen, "──*──")
+  terminal.add("s".bytes)
+  wait_for(terminal, edit screen, "Saved snowflake-1.txt")
+  if not io.read_text("snowflake-1.txt").contains("--*--") { panic("the file has no flake in it") }
   terminal.add("q".bytes)
 
   // Read to the end, since it can't end while the terminal's buffer is full.

@@ -1,0 +1,22 @@
+import system { FakeDisk }
+import ./flakes { grown }
+import ./weather { Weather }
+
+with Fs, Disk, FileInfo, FileControl = FakeDisk.new()
+
+test "each save gets a name of its own, and leaves other files alone" {
+  io.save("snowflake-2.txt", "mine")
+  (small, large) = (grown(2, Weather {}), grown(6, Weather {}))
+  expect save(small) == "snowflake-1.txt"
+  expect save(large) == "snowflake-3.txt"
+
+  expect io.read_text("snowflake-1.txt") == sketch.text(small)
+  expect io.read_text("snowflake-2.txt") == "mine"
+  expect io.read_text("snowflake-3.txt") == sketch.text(large)
+}
+
+test "a full disk is a failure, and leaves no file" {
+  Fs.free_bytes = 0
+  expect save(grown(2, Weather {})) fails io.Error { reason: :full, .. }
+  expect io.list_names(".").is_empty()
+}
