@@ -49,27 +49,34 @@ pub proof fn symmetric_cells_share_a_spot(hex: Hex) {
   claim hex.mirrored().spot() == hex.spot()
 }
 
-// This cell, moved outward by the ratio `to / from`. Only the two smaller coordinates are scaled,
-// so the rounding treats every arm alike, and a straight branch stays straight.
-pub fn Hex.stretched(self, from: Size, to: Size) -> Hex {
+// Stretching the lattice by the ratio `to / from` turns each cell into a patch. This returns the
+// patch's outer corner, or the cell that's `inset` steps from there along its diagonal.
+//
+// Only the two smaller coordinates are stretched, so the rounding treats every arm alike, and a
+// straight branch stays straight.
+pub fn Hex.stretched(self, from: Size, to: Size, inset: Size) -> Hex {
   require from > 0
 
-  (q, r, s) = (stretch(@q, from, to), stretch(@r, from, to), stretch(@s(), from, to))
+  q = stretch(@q, from, to, inset)
+  r = stretch(@r, from, to, inset)
+  s = stretch(@s(), from, to, inset)
   if @q.abs() == @ring() { return Hex { q: -r - s, r } }
   if @r.abs() == @ring() { return Hex { q, r: -q - s } }
   Hex { q, r }
 }
 
-// Rounds away from 0.
-fn stretch(coordinate: Int, from: Size, to: Size) -> Int {
+fn stretch(coordinate: Int, from: Size, to: Size, inset: Size) -> Int {
   require from > 0
 
-  distance = (coordinate.abs() * to).ceil_div(from)
+  if coordinate == 0 { return 0 }
+  nearest = ((coordinate.abs() - 1) * to).ceil_div(from) + 1
+  farthest = (coordinate.abs() * to).ceil_div(from)
+  distance = max(farthest - inset, nearest)
   if coordinate < 0 { -distance } else { distance }
 }
 
-pub proof fn stretching_keeps_symmetry(hex: Hex, from: Size, to: Size) {
+pub proof fn stretching_keeps_symmetry(hex: Hex, from: Size, to: Size, inset: Size) {
   require from > 0
-  claim hex.turned().stretched(from, to) == hex.stretched(from, to).turned()
-  claim hex.mirrored().stretched(from, to) == hex.stretched(from, to).mirrored()
+  claim hex.turned().stretched(from, to, inset) == hex.stretched(from, to, inset).turned()
+  claim hex.mirrored().stretched(from, to, inset) == hex.stretched(from, to, inset).mirrored()
 }

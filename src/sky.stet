@@ -52,7 +52,17 @@ fn Scene.shown_at(self, hex: Hex, room: Size) -> Hex {
   if reach <= room { return hex }
 
   // With room for only the center, the first ring has to land beyond the ice.
-  if room == 0 { hex.stretched(1, reach + 1) } else { hex.stretched(room, reach) }
+  if room == 0 { return hex.stretched(1, reach + 1, 0) }
+
+  // Any ice across the patch is shown, or evenly spaced branches could all fall between samples.
+  if hex.ring() <= room {
+    for inset in 0..reach.ceil_div(room) {
+      sample = hex.stretched(room, reach, inset)
+      if @crystal.is_ice(sample) { return sample }
+    }
+  }
+
+  hex.stretched(room, reach, 0)
 }
 
 fn look_between(west: Look, east: Look) -> Look {

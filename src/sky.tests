@@ -62,3 +62,10 @@ test "reduced arms still reach the edge" {
   crystal = grown(11, Weather { humidity: :arid, temperature: :bitter })
   expect painted(Scene { crystal, weather: Weather {} }, 13, 7).lines()[3] == "------*------"
 }
+
+test "a reduced fern keeps its side branches" {
+  scene = Scene { crystal: grown(20, Weather { humidity: :saturated }), weather: Weather {} }
+  room = each(5..20)
+  cells = read_drawing(painted(scene, 4 * room + 1, 2 * room + 1), 2 * room, room)
+  expect cells.count((hex, _) => hex.spot().side > 0) >= 6 * room
+}
