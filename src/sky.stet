@@ -9,7 +9,7 @@ import ./sketch { Ice, Place }
 import ./weather { Weather }
 
 const ticks_per_drift = 7
-const cells_per_mote = 22  // in saturated air
+const cells_per_mote = 12  // in saturated air
 
 // All that there is to paint. Frost takes the tint of `weather`, and `ticks` moves the motes.
 pub data Scene {

@@ -15,14 +15,14 @@ const bright = Style { ..faint, color: white.color() }
 const notice_time = 4s
 
 // Each key's name, and what it does.
-const key_help: List<(Text, Text)> = [
-  ("↑↓", "humidity"),
-  ("←→", "warmth"),
+const weather_keys: List<(Text, Text)> = [("↑↓", "humidity"), ("←→", "warmth")]
+
+const other_keys: List<(Text, Text)> = [
   ("space", "pause"),
   ("v", "vapor"),
   ("f", "fast"),
   ("s", "save"),
-  ("n", "new flake"),
+  ("n", "new"),
   ("q", "quit"),
 ]
 
@@ -74,7 +74,7 @@ fn sky_between_panels(app: App) {
 
     show_sky(app)
     side_panel(
-      () => for (key, action) in key_help {
+      () => for (key, action) in weather_keys + other_keys {
         ui.styled_text(
           [Run { text: key.pad_start(5), style: bright }, Run { text: " {action}" }],
           wraps: false,
@@ -103,12 +103,12 @@ fn sky_above_footer(app: App) {
   show_sky(app)
   weather = app.weather
   ui.label(
-    "Humidity {weather.humidity.percent}%  Air at {weather.temperature.celsius}°C",
+    "↑↓ Humidity {weather.humidity.percent}%  ←→ Air at {weather.temperature.celsius}°C",
     style: Style { color: tint(weather).color() },
     align: :center,
   )
 
-  ui.label(key_help.map(((key, action)) => "{key} {action}").join("  "), align: :center)
+  ui.label(other_keys.map(((key, action)) => "{key} {action}").join("  "), align: :center)
 }
 
 fn show_sky(app: App) {

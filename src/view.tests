@@ -184,3 +184,11 @@ test "a save that fails says why, and the flake grows on" {
   window.wait(5s)
   expect window.text().contains("--*--")
 }
+
+test "every key is listed, in a wide window or a narrow one" {
+  var window = Window.new(each(80, 52), 24)
+  screen = window.text()
+  expect ["↑↓", "←→", "space pause", "v vapor", "f fast", "s save", "n new", "q quit"].all(
+    key => screen.contains(key)
+  )
+}
