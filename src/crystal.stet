@@ -1,6 +1,5 @@
 // A crystal and the vapor around it. Only a twelfth of the lattice is stored, and every cell is
 // looked up by its Spot, so there's no way to write down a lopsided flake.
-import arrays
 import random
 import ./growth { Site, Vapor, frost_gain, frost_to_freeze, one_percent }
 import ./hex { Hex, Spot }
@@ -118,7 +117,7 @@ fn Crystal.next_cell(self, spot: Spot, weather: Weather) -> Cell {
   cell = @at_spot(spot)
   :air(vapor, frost) = cell else return cell
   hex = spot.hex()
-  around = arrays.map(hex.neighbors(), neighbor => @at(neighbor))
+  around = hex.neighbors().map(neighbor => @at(neighbor))
 
   // Vapor evens out among a cell and its neighbors, and can't pass through ice.
   arriving: Vapor =
@@ -133,7 +132,7 @@ fn Crystal.next_cell(self, spot: Spot, weather: Weather) -> Cell {
 
 // The shape of the ice beside a cell that touches some.
 fn Crystal.site(self, hex: Hex) -> Site {
-  icy = arrays.map(hex.neighbors(), neighbor => @is_ice(neighbor))
+  icy = hex.neighbors().map(neighbor => @is_ice(neighbor))
   var pieces = 0
   for at in 0..6 {
     if icy[at] and not icy[(at + 1) % 6] { pieces += 1 }
