@@ -126,6 +126,6 @@ fn status(app: App, room: Size) -> Text {
   if app.notice is some(notice) { return notice }
   if app.is_paused { return "Paused" }
   if app.crystal.reach > room { return "Shown reduced: enlarge the window" }
-  if app.crystal.reach == room { return "Fully grown" }
+  if app.crystal.reach == room { return "Fully grown: s saves it, and n starts another" }
   "Growing {app.weather.habit()}{if app.is_fast { ", fast" } else { "" }}"
 }
