@@ -13,3 +13,14 @@
 5. Resizing the window never loses my crystal.
 6. Left alone, a speck fills the window in a few minutes, in any weather.
 7. Saving gives me the whole flake, and never overwrites a file.
+
+## Other rules
+- A flake stops growing when it reaches the edge of its window. If the window grows, so does it.
+- Humidity has five settings from 60% to 100%, and temperature has seven from -20°C to -2°C. The
+  program starts at 90% and -14°C.
+- Starting again asks no question. It keeps the weather, the speed and the vapor view, and ends a
+  pause.
+- The weather can be nudged during a pause.
+- A saved flake is plain ASCII at full size, with no colors or vapor, under the first free number.
+  If a save fails, the status line says why and the flake carries on.
+- Quitting saves nothing.
