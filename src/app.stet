@@ -1,6 +1,7 @@
 // The program's state, and what time and the watcher can do to it. This module knows nothing about
 // the screen, apart from how much room it's told that there is.
 import ./crystal { Crystal, keeps_ice }
+import ./hex { center }
 import ./weather { Nudge, Weather }
 
 pub const tick_period = 100ms
@@ -57,6 +58,10 @@ pub fn App.nudge(edit self, nudge: Nudge) {
 
 // Begins a new speck in the same weather.
 pub fn App.start_again(edit self, seed: u64) {
+  claim @weather == old @weather and @is_fast == old @is_fast and @shows_vapor == old @shows_vapor
+  claim not @is_paused
+  claim @crystal.reach == 0 and @crystal.at(center) == :ice(@weather)
+
   @crystal = Crystal.new(@weather, seed)
   @is_paused = false
   @work = 0

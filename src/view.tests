@@ -106,6 +106,30 @@ test "n starts again from a speck, in the same weather" {
   expect window.app.crystal.at(Hex { q: 0, r: 0 }) == :ice(Weather { humidity: :fair })
 }
 
+test "n keeps the speed and the vapor view, whichever are on" {
+  (is_fast, shows_vapor) = (each(false, true), each(false, true))
+  var window = Window.new(80, 24)
+  if is_fast { _ = window.press("f") }
+  if shows_vapor { _ = window.press("v") }
+  window.wait(5s)
+
+  screen = window.press("n")
+  expect screen.count("*") == 1 and not screen.contains("-*-")
+  expect screen.contains(", fast") == is_fast and screen.contains("~ ~ ~") == shows_vapor
+}
+
+test "n grows a different flake each time" {
+  var window = Window.new(80, 24), flakes = Set<Text>()
+  _ = window.press("f")
+  for _ in 0..4 {
+    _ = window.press("n")
+    for _ in 0..300 { window.app.tick(11) }
+    flakes.add(sketch.text(window.app.crystal))
+  }
+
+  expect flakes.size > 1
+}
+
 test "v reveals the vapor, and then hides it" {
   var window = Window.new(80, 24)
   before = window.text()
