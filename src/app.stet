@@ -1,7 +1,7 @@
 // The program's state, and what time and the watcher can do to it. This module knows nothing about
 // the screen, apart from how much room it's told that there is.
 import ./crystal { Crystal, keeps_ice }
-import ./hex { center }
+import ./hex { Hex, center }
 import ./weather { Nudge, Weather }
 
 pub const tick_period = 100ms
@@ -33,6 +33,10 @@ pub fn App.tick(edit self, room: Size) {
   // No size of window costs the crystal any ice, and it never outgrows its window.
   claim keeps_ice(old @crystal, @crystal)
   claim @crystal.reach <= max(room, old @crystal.reach)
+  claim every hex: Hex {
+    if @crystal.is_ice(hex) { hex.ring() <= max(room, old @crystal.reach) }
+  }
+
   claim if old @is_paused { identical(self, old self) }
 
   if @is_paused { return }

@@ -34,6 +34,12 @@ pub type Crystal {
   claim @rings.size <= @reach + margin
   claim every ring in 0..@rings.size { @rings[ring].size == ring / 2 + 1 }
 
+  // `reach` is the outermost ring of ice: there's none beyond it, and some in every ring up to it.
+  claim @reach < @rings.size
+  claim every ring in 0..@rings.size { has_ice(@rings[ring]) == (ring <= @reach) }
+
+spec fn has_ice(ring: [Cell]) -> Bool { ring.any(cell => cell is :ice(_)) }
+
 pub fn fresh_seed() -> u64 { u64(Random.below(Int.max_value())) }
 
 // A speck of ice in still air.
@@ -61,6 +67,20 @@ fn Crystal.at_spot(self, spot: Spot) -> Cell {
 pub proof fn is_sixfold(crystal: Crystal, hex: Hex) {
   claim crystal.at(hex.turned()) == crystal.at(hex)
   claim crystal.at(hex.mirrored()) == crystal.at(hex)
+}
+
+// The same rule for `reach`, in terms of the cells that other modules can see.
+pub proof fn reach_is_the_outermost_ice(crystal: Crystal) {
+  claim every hex: Hex {
+    if crystal.is_ice(hex) { hex.ring() <= crystal.reach }
+  }
+
+  claim any hex: Hex { hex.ring() == crystal.reach and crystal.is_ice(hex) }
+
+  if crystal.rings[crystal.reach].find_where(cell => cell is :ice(_)) is some(side) {
+    outermost = Spot { ring: crystal.reach, side }.hex()
+    prove outermost.ring() == crystal.reach and crystal.is_ice(outermost)
+  }
 }
 
 // Whether all the earlier crystal's ice is still there, with the same tints.
