@@ -6,6 +6,10 @@ import ./sketch
 // Saves the flake under the first of snowflake-1.txt, snowflake-2.txt and so on that's free, and
 // returns that name.
 pub fn save(crystal: Crystal) -> Text {
+  // What's written is this flake's text, and a save that wrote nothing isn't a success.
+  claim before io.save_new(_, contents) { contents == sketch.text(crystal).bytes }
+  claim if succeeds { io.save_new returned _ }
+
   text = sketch.text(crystal)
   var number = 0
   loop {

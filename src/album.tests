@@ -15,6 +15,11 @@ test "each save gets a name of its own, and leaves other files alone" {
   expect io.read_text("snowflake-3.txt") == sketch.text(large)
 }
 
+test "a folder's name isn't free either" {
+  io.make_folders("snowflake-1.txt")
+  expect save(grown(2, Weather {})) == "snowflake-2.txt"
+}
+
 test "a full disk is a failure, and leaves no file" {
   Fs.free_bytes = 0
   expect save(grown(2, Weather {})) fails io.Error { reason: :full, .. }

@@ -18,8 +18,15 @@ pub data Ice { stroke: Stroke, is_solid: Bool, weather: Weather }
 // What a character shows: a cell, or the space between two cells of a row.
 pub type Place = cell(Hex) | between(west: Hex, east: Hex)
 
+// The column that a cell is drawn in, measured from the center. Its row is its `r`.
+pub spec fn column_of(hex: Hex) -> Int { 2 * hex.q + hex.r }
+
 // `column` and `row` are measured from the center.
 pub fn place_at(column: Int, row: Int) -> Place {
+  claim every hex: Hex {
+    (result == :cell(hex)) == (column == column_of(hex) and row == hex.r)
+  }
+
   q = (column - row).floor_div(2)
   if (column - row) % 2 == 0 { return :cell(Hex { q, r: row }) }
   :between(Hex { q, r: row }, Hex { q: q + 1, r: row })
@@ -51,19 +58,31 @@ pub fn joint(west: Ice?, east: Ice?) -> Ice? {
 // The whole flake, with no colors and no vapor.
 pub fn text(crystal: Crystal) -> Text {
   var lines = ""
-  for row in -crystal.reach..=crystal.reach {
+  for row in drawing(crystal) {
     var line = ""
-    for column in -2 * crystal.reach..=2 * crystal.reach {
-      ice = match place_at(column, row) {
-        :cell(hex) => ice_at(crystal, hex)
-        :between(west, east) => joint(ice_at(crystal, west), ice_at(crystal, east))
-      }
-
-      line.add(ice?.stroke.in_text else " ")
-    }
-
+    for ice in row { line.add(ice?.stroke.in_text else " ") }
     lines.add("{line.trim_end()}\n")
   }
 
   lines
+}
+
+// What each character of the text shows, row by row.
+fn drawing(crystal: Crystal) -> List<List<Ice?>> {
+  // No ice is cut off or left out, and no cell of air is drawn as ice.
+  claim every hex: Hex { is_drawn(result, crystal.reach, hex) == crystal.is_ice(hex) }
+
+  reach = crystal.reach
+  List.filled_by(2 * reach + 1, row => {
+    List.filled_by(4 * reach + 1, column => match place_at(column - 2 * reach, row - reach) {
+      :cell(hex) => ice_at(crystal, hex)
+      :between(west, east) => joint(ice_at(crystal, west), ice_at(crystal, east))
+    })
+  })
+}
+
+// Whether the drawing of a flake of this reach has a stroke where this cell belongs.
+spec fn is_drawn(rows: [List<Ice?>], reach: Int, hex: Hex) -> Bool {
+  (column, row) = (2 * reach + column_of(hex), reach + hex.r)
+  0 <= row < rows.size and 0 <= column < rows[row].size and rows[row][column] is not none
 }
