@@ -34,7 +34,7 @@ pub fn App.tick(edit self, room: Size) {
   claim keeps_ice(old @crystal, @crystal)
   claim @crystal.reach <= max(room, old @crystal.reach)
   claim every hex: Hex {
-    if @crystal.is_ice(hex) { hex.ring() <= max(room, old @crystal.reach) }
+    if @crystal.is_ice(hex) returns true { hex.ring() <= max(room, old @crystal.reach) }
   }
 
   claim if old @is_paused { identical(self, old self) }

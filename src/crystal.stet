@@ -72,7 +72,7 @@ pub proof fn is_sixfold(crystal: Crystal, hex: Hex) {
 // The same rule for `reach`, in terms of the cells that other modules can see.
 pub proof fn reach_is_the_outermost_ice(crystal: Crystal) {
   claim every hex: Hex {
-    if crystal.is_ice(hex) { hex.ring() <= crystal.reach }
+    if crystal.is_ice(hex) returns true { hex.ring() <= crystal.reach }
   }
 
   claim any hex: Hex { hex.ring() == crystal.reach and crystal.is_ice(hex) }

@@ -57,9 +57,22 @@ pub proof fn symmetric_cells_share_a_spot(hex: Hex) {
 pub fn Hex.stretched(self, from: Size, to: Size, inset: Size) -> Hex {
   require from > 0
 
+  // What was beyond the ring `from` ends up beyond the ring `to`.
+  claim if inset == 0 and to >= from and @ring() > from { result.ring() > to }
+
   q = stretch(@q, from, to, inset)
   r = stretch(@r, from, to, inset)
   s = stretch(@s(), from, to, inset)
+  prove if inset == 0 and to >= from {
+    (if @q.abs() + @r.abs() > from { q.abs() + r.abs() > to })
+      and (if @q.abs() + @s().abs() > from { q.abs() + s.abs() > to })
+      and (if @r.abs() + @s().abs() > from { r.abs() + s.abs() > to })
+  } by {
+    sum_is_beyond(@q.abs(), @r.abs(), q.abs(), r.abs(), from, to)
+    sum_is_beyond(@q.abs(), @s().abs(), q.abs(), s.abs(), from, to)
+    sum_is_beyond(@r.abs(), @s().abs(), r.abs(), s.abs(), from, to)
+  }
+
   if @q.abs() == @ring() { return Hex { q: -r - s, r } }
   if @r.abs() == @ring() { return Hex { q, r: -q - s } }
   Hex { q, r }
@@ -67,12 +80,20 @@ pub fn Hex.stretched(self, from: Size, to: Size, inset: Size) -> Hex {
 
 fn stretch(coordinate: Int, from: Size, to: Size, inset: Size) -> Int {
   require from > 0
+  claim if to >= from { result.sign() == coordinate.sign() }
+  claim if inset == 0 { result.abs() * from >= coordinate.abs() * to }
 
   if coordinate == 0 { return 0 }
   nearest = ((coordinate.abs() - 1) * to).ceil_div(from) + 1
   farthest = (coordinate.abs() * to).ceil_div(from)
   distance = max(farthest - inset, nearest)
   if coordinate < 0 { -distance } else { distance }
+}
+
+// If two distances are each stretched by `to / from` or more, then so is their sum.
+proof fn sum_is_beyond(a: Int, b: Int, new_a: Int, new_b: Int, from: Int, to: Int) {
+  require 0 < from <= to, new_a * from >= a * to, new_b * from >= b * to
+  claim if a + b > from { new_a + new_b > to }
 }
 
 pub proof fn stretching_keeps_symmetry(hex: Hex, from: Size, to: Size, inset: Size) {

@@ -12,6 +12,9 @@ pub data Layout { has_panels: Bool, room: Size }
 
 // Chooses whichever leaves more room for the flake.
 pub fn Layout.new(columns: Size, rows: Size) -> Layout {
+  // A flake that fills its room is no wider than the window, and leaves a row for the status line.
+  claim result.room == 0 or (4 * result.room + 1 <= columns and 2 * result.room + 1 < rows)
+
   between_panels = sky.room_in(columns - 2 * panel_columns, rows - 1)
   above_footer = sky.room_in(columns, rows - 1 - footer_rows)
   Layout {

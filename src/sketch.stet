@@ -70,7 +70,9 @@ pub fn text(crystal: Crystal) -> Text {
 // What each character of the text shows, row by row.
 fn drawing(crystal: Crystal) -> List<List<Ice?>> {
   // No ice is cut off or left out, and no cell of air is drawn as ice.
-  claim every hex: Hex { is_drawn(result, crystal.reach, hex) == crystal.is_ice(hex) }
+  claim every hex: Hex {
+    if crystal.is_ice(hex) returns is_ice { is_drawn(result, crystal.reach, hex) == is_ice }
+  }
 
   reach = crystal.reach
   List.filled_by(2 * reach + 1, row => {

@@ -3,7 +3,7 @@ import random
 import extra/tui
 import ./crystal { Crystal, Frost }
 import ./growth { Vapor, frost_to_freeze, one_percent }
-import ./hex { Hex, Spot }
+import ./hex { Hex, Spot, center, symmetric_cells_share_a_spot }
 import ./palette { Rgb, mist, night, tint, white }
 import ./sketch { Ice, Place }
 import ./weather { Weather }
@@ -23,7 +23,24 @@ pub data Scene {
 data Look { glyph: Str = " ", ink: Rgb = night, paper: Rgb = night, ice: Ice? = none }
 
 // The reach of the largest flake that fits in this many columns and rows.
-pub fn room_in(columns: Int, rows: Int) -> Size { max(0, min((columns - 1) / 4, (rows - 1) / 2)) }
+pub fn room_in(columns: Int, rows: Int) -> Size {
+  claim if columns > 0 and rows > 0 {
+    every hex: Hex {
+      if hex.ring() returns ring and ring <= result { is_in_view(hex, columns, rows) }
+    }
+  }
+
+  // With one more ring, an arm would stick out.
+  claim not is_in_view(Hex { q: -result - 1, r: 0 }, columns, rows)
+    or not is_in_view(Hex { q: 0, r: -result - 1 }, columns, rows)
+
+  max(0, min((columns - 1) / 4, (rows - 1) / 2))
+}
+
+// Whether a cell is inside a frame of this size, when the center is in its middle.
+pub spec fn is_in_view(hex: Hex, columns: Int, rows: Int) -> Bool {
+  0 <= (columns - 1) / 2 + sketch.column_of(hex) < columns and 0 <= (rows - 1) / 2 + hex.r < rows
+}
 
 // Fills the frame, with the crystal in the middle. One that doesn't fit is reduced.
 pub fn paint(edit frame: tui.Frame, scene: Scene) {
@@ -48,21 +65,41 @@ fn Scene.look(self, place: Place, room: Size) -> Look {
 
 // The crystal's cell that's shown at this cell of the screen.
 fn Scene.shown_at(self, hex: Hex, room: Size) -> Hex {
+  // A flake that fits is shown cell for cell. One that doesn't is reduced, and isn't cropped.
+  claim if @crystal.reach <= room { result == hex }
+  claim if hex.ring() > room { not @crystal.is_ice(result) }
+  claim if hex == center { result == center }
+
   reach = @crystal.reach
   if reach <= room { return hex }
 
   // With room for only the center, the first ring has to land beyond the ice.
   if room == 0 { return hex.stretched(1, reach + 1, 0) }
 
-  // Any ice across the patch is shown, or evenly spaced branches could all fall between samples.
-  if hex.ring() <= room {
-    for inset in 0..reach.ceil_div(room) {
-      sample = hex.stretched(room, reach, inset)
-      if @crystal.is_ice(sample) { return sample }
-    }
+  inset = if hex.ring() <= room { @icy_inset(hex.spot(), room) } else { none }
+  hex.stretched(room, reach, inset else 0)
+}
+
+// How far across this spot's patch the first ice lies. Any ice across the patch is shown, or evenly
+// spaced branches could all fall between samples.
+fn Scene.icy_inset(self, spot: Spot, room: Size) -> Size? {
+  require room > 0
+
+  reach = @crystal.reach
+  for inset in 0..reach.ceil_div(room) {
+    if @crystal.is_ice(spot.hex().stretched(room, reach, inset)) { return inset }
   }
 
-  hex.stretched(room, reach, 0)
+  none
+}
+
+pub proof fn a_reduced_flake_is_sixfold(scene: Scene, hex: Hex, room: Size) {
+  // A turn or a mirror of the screen turns or mirrors the cell that's shown, and by `is_sixfold`
+  // that cell is the same.
+  claim scene.shown_at(hex.turned(), room) == scene.shown_at(hex, room).turned()
+  claim scene.shown_at(hex.mirrored(), room) == scene.shown_at(hex, room).mirrored()
+
+  symmetric_cells_share_a_spot(hex)
 }
 
 fn look_between(west: Look, east: Look) -> Look {

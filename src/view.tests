@@ -157,6 +157,20 @@ test "a crystal outlasts a small window, and then grows on" {
   expect window.app.crystal.reach > reach
 }
 
+test "a fully grown flake is on the screen at full size, and nearly touches its edges" {
+  // These are on both sides of the sizes where the panels appear, and where another ring fits.
+  (columns, rows) = each((80, 24), (80, 23), (79, 24), (78, 24), (45, 26), (44, 26), (45, 25))
+  var window = Window.new(columns, rows)
+  _ = window.press("f")
+  window.wait(30s)
+  expect window.text().contains("Fully grown")
+
+  reach = window.app.crystal.reach
+  saved = read_drawing(sketch.text(window.app.crystal), 2 * reach, reach)
+  expect window.flake(columns, rows) == saved
+  expect columns - (4 * reach + 1) < 4 or rows - (2 * reach + 1) < 5
+}
+
 type Columns = Int where 0 <= it <= 90
 type Rows = Int where 4 <= it <= 26
 type KeyNumber = Int where 0 <= it < 7
