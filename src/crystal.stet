@@ -1,7 +1,9 @@
 // A crystal and the vapor around it. Only a twelfth of the lattice is stored, and every cell is
 // looked up by its Spot, so there's no way to write down a lopsided flake.
 import random
-import ./growth { Site, Vapor, frost_gain, frost_to_freeze, one_percent }
+import ./growth {
+  Site, Vapor, frost_gain, frost_to_freeze, more_vapor_never_slows_growth, one_percent,
+}
 import ./hex { Hex, Spot }
 import ./weather { Weather }
 
@@ -99,6 +101,44 @@ spec fn Crystal.could_freeze(self, spot: Spot) -> Bool {
 
 spec fn has_vapor(cell: Cell) -> Bool { cell is :air(vapor, _) and vapor > 0 }
 
+// The vapor that reaches a cell of air in a step. It's the average over the cell and its six
+// neighbors, where an icy one gives back what the cell sent it.
+spec fn Crystal.vapor_reaching(self, spot: Spot) -> Int {
+  claim 0 <= result <= 150 * one_percent
+
+  :air(own, _) = @at_spot(spot) else return 0
+  (own + spot.hex().neighbors().sum(neighbor => @vapor_from(neighbor, own))) / 7
+}
+
+spec fn Crystal.vapor_from(self, neighbor: Hex, own: Int) -> Int {
+  if @at(neighbor) is :air(theirs, _) { theirs } else { own }
+}
+
+spec fn Crystal.touches_ice(self, spot: Spot) -> Bool {
+  spot.hex().neighbors().any(neighbor => @is_ice(neighbor))
+}
+
+// A cell's frost, where ice counts as having all that it takes.
+spec fn frost_of(cell: Cell) -> Int {
+  if cell is :air(_, frost) { frost } else { frost_to_freeze }
+}
+
+// The frost that a cell is due after a step. It freezes exactly when that comes to
+// `frost_to_freeze`.
+spec fn Crystal.frost_due(self, spot: Spot, site: Site, weather: Weather) -> Int {
+  :air(_, frost) = @at_spot(spot) else return frost_to_freeze
+  if not @touches_ice(spot) { return 0 }
+  gain = frost_gain(site, @vapor_reaching(spot), weather)
+  max(0, min(frost + gain, frost_to_freeze))
+}
+
+// Whether `after` keeps all the vapor that reached this spot, unless ice soaked some of it up.
+spec fn Crystal.accounts_for_vapor(self, spot: Spot, after: Cell) -> Bool {
+  :air(left, _) = after else return true
+  reaching = @vapor_reaching(spot)
+  if @touches_ice(spot) and reaching > 0 { left < reaching } else { left == reaching }
+}
+
 // Lets the vapor spread and freeze for one step.
 pub fn Crystal.step(edit self, weather: Weather) {
   claim keeps_ice(old self, self)
@@ -110,12 +150,61 @@ pub fn Crystal.step(edit self, weather: Weather) {
     }
   }
 
+  // Each cell gains frost, and freezes, by the vapor that reaches it, the ice and the weather.
+  claim every spot: Spot {
+    if spot.ring < @rings.size and (old self).site(spot.hex()) returns site {
+      frost_of(@at_spot(spot)) == (old self).frost_due(spot, site, weather)
+    }
+  }
+
+  claim every spot: Spot {
+    if spot.ring < @rings.size { (old self).accounts_for_vapor(spot, @at_spot(spot)) }
+  }
+
   @rings = List.filled_by(@reach + margin, ring => {
     List.filled_by(ring / 2 + 1, side => @next_cell(Spot { ring, side }, weather))
   })
 
   if @rings[@reach + 1].any(cell => cell is :ice(_)) { @reach += 1 }
   @blow(weather)
+}
+
+// Whether the second cell is the same as the first, but for having as much vapor and frost or more.
+spec fn is_no_drier(less: Cell, more: Cell) -> Bool {
+  :air(vapor, frost) = less else return more is :ice(_)
+  more is :air(more_vapor, more_frost) and more_vapor >= vapor and more_frost >= frost
+}
+
+// Take a cell in two crystals, with the same ice around it. The one with more vapor there has as
+// much frost after a step, so if the other freezes, it does too. Nothing farther off has any say.
+pub proof fn more_vapor_never_slows_a_step(
+  less: Crystal,
+  more: Crystal,
+  spot: Spot,
+  weather: Weather,
+) {
+  spec hex = spot.hex()
+
+  require spot.ring < less.rings.size
+  require is_no_drier(less.at_spot(spot), more.at_spot(spot))
+  require every near in hex.neighbors() { is_no_drier(less.at(near), more.at(near)) }
+  require every near in hex.neighbors() {
+    less.is_ice(near.behind(hex)) == more.is_ice(near.behind(hex))
+  }
+
+  claim less.frost_due(spot, less.site(hex), weather)
+    <= more.frost_due(spot, more.site(hex), weather)
+
+  prove less.touches_ice(spot) == more.touches_ice(spot)
+  prove less.vapor_reaching(spot) <= more.vapor_reaching(spot)
+  prove less.roots(hex) == more.roots(hex)
+  prove less.site(hex) == more.site(hex)
+  more_vapor_never_slows_growth(
+    less.site(hex),
+    less.vapor_reaching(spot),
+    more.vapor_reaching(spot),
+    weather,
+  )
 }
 
 // Moves the open air's vapor toward what the humidity and the gust call for.
@@ -134,6 +223,9 @@ fn Crystal.next_cell(self, spot: Spot, weather: Weather) -> Cell {
     tint == weather and @could_freeze(spot)
   }
 
+  claim frost_of(result) == @frost_due(spot, @site(spot.hex()), weather)
+  claim @accounts_for_vapor(spot, result)
+
   cell = @at_spot(spot)
   :air(vapor, frost) = cell else return cell
   hex = spot.hex()
@@ -143,6 +235,8 @@ fn Crystal.next_cell(self, spot: Spot, weather: Weather) -> Cell {
   arriving: Vapor =
     (vapor + around.sum(other => if other is :air(theirs, _) { theirs } else { vapor })) / 7
   icy_count = around.count(other => other is :ice(_))
+  prove arriving == @vapor_reaching(spot)
+  prove (icy_count > 0) == @touches_ice(spot)
   if icy_count == 0 { return :air(arriving, 0) }
 
   gathered = frost + frost_gain(@site(hex), arriving, weather)
@@ -165,7 +259,7 @@ fn Crystal.site(self, hex: Hex) -> Site {
     _ if icy_count >= 3 => :notch
     [] => :lee
     [_] if icy_count == 2 => :flank
-    [root] if @is_ice(Hex { q: 2 * root.q - hex.q, r: 2 * root.r - hex.r }) => :tip
+    [root] if @is_ice(root.behind(hex)) => :tip
     [_] => :fork
     else => :face
   }

@@ -11,6 +11,39 @@ fn vapor_at(crystal: Crystal, q: Int) -> Int {
   vapor
 }
 
+// A crystal with six arms of this length, and with ice at these rings and sides too.
+fn with_ice(reach: Size, others: [(Int, Int)]) -> Crystal {
+  rings = List.filled_by(reach + margin, ring => {
+    List.filled_by(ring / 2 + 1, side => {
+      is_ice = (side == 0 and ring <= reach) or others.has((ring, side))
+      if is_ice { Cell.ice(Weather {}) } else { Cell.air(0, 0) }
+    })
+  })
+
+  Crystal { rings, reach, open_air: 0, rng: random.new(1) }
+}
+
+// The site at this ring and side, beside arms that are eight cells long.
+fn site_at(ring: Int, side: Int, others: [(Int, Int)]) -> Site {
+  with_ice(8, others).site(Spot { ring, side }.hex())
+}
+
+// The proofs take a cell's site as given, so each kind is checked here.
+test site_at {
+  9, 0, []               => :spine
+  9, 1, []               => :fork
+  6, 1, []               => :flank
+  7, 2, [(6, 1)]         => :tip
+  7, 3, [(6, 1), (6, 2)] => :fork
+  8, 3, [(6, 1), (7, 2)] => :tip
+  8, 2, [(6, 1), (7, 2)] => :fork
+  7, 2, [(6, 1), (6, 2)] => :face
+  7, 1, [(6, 1)]         => :notch
+  2, 1, []               => :notch
+  6, 2, [(6, 1)]         => :lee
+  6, 2, [(6, 1), (6, 3)] => :gap
+}
+
 test "a crystal begins as one speck" {
   expect ice_of(Crystal.new(Weather {}, 1)) == [Hex { q: 0, r: 0 }]
 }
@@ -42,6 +75,16 @@ test "a ring takes about a hundred steps in any weather" {
 test "the vapor thins toward the ice" {
   crystal = grown(11, Weather {})
   expect vapor_at(crystal, 4) < vapor_at(crystal, 6) < vapor_at(crystal, 8)
+}
+
+test "the open air follows a nudge, give or take a gust" {
+  (before, after) = (each(Humidity.all), each(Humidity.all))
+  var crystal = Crystal.new(Weather { humidity: before }, 1)
+  for step in 0..300 {
+    crystal.step(Weather { humidity: after })
+    share = crystal.open_air / (after.percent * 100)
+    expect step < 40 or 75 <= share <= 125
+  }
 }
 
 test "two flakes differ, even in the same weather" {

@@ -38,6 +38,11 @@ pub fn Hex.neighbors(self) -> [Hex; 6] {
   ]
 }
 
+// The next cell on the straight line from a neighbor through this one.
+pub fn Hex.behind(self, neighbor: Hex) -> Hex {
+  Hex { q: 2 * @q - neighbor.q, r: 2 * @r - neighbor.r }
+}
+
 // This cell, turned a sixth of a circle clockwise about the center.
 pub fn Hex.turned(self) -> Hex { Hex { q: -@r, r: @q + @r } }
 
