@@ -1,4 +1,5 @@
 // Helpers that grow and measure crystals.
+import extra/tui
 import ./crystal { Crystal }
 import ./hex { Hex }
 import ./sketch { Stroke }
@@ -75,4 +76,35 @@ pub fn in_ascii(screen: Str) -> Text {
   var text = copy screen
   for stroke in Stroke.all { text = text.replace(stroke.on_screen, stroke.in_text) }
   text
+}
+
+// The style of each of the ice's strokes on a screen, by its column and row from the center.
+pub fn read_strokes(frame: tui.Frame, column: Int, row: Int) -> Map<(Int, Int), tui.Style> {
+  var strokes = Map<(Int, Int), tui.Style>()
+  for y, runs in frame.runs() {
+    var x = 0
+    for run in runs {
+      for glyph in run.text.chars {
+        if Stroke.all.any(stroke => stroke.on_screen == "{glyph}") {
+          strokes[(x - column, y - row)] = run.style
+        }
+
+        x += 1
+      }
+    }
+  }
+
+  strokes
+}
+
+// The colors of the bands along the east arm, from the center out.
+pub fn arm_bands(strokes: Map<(Int, Int), tui.Style>) -> List<tui.Color> {
+  var bands = List<tui.Color>(), column = 0
+  while strokes.get((column, 0)) is some(style) {
+    bands.push(style.color)
+    column += 1
+  }
+
+  bands.dedup()
+  bands
 }

@@ -2,6 +2,10 @@
 import sockets { FakeSignals }
 import system { FakeEnv, FakeLog, FakeStdin, FakeStdout }
 import unix { FakeTerminal }
+import extra/tui
+import ./flakes { arm_bands, read_strokes }
+import ./palette { tint }
+import ./weather { Weather }
 
 with Env = FakeEnv.new(),
   Log = FakeLog.new(),
@@ -16,6 +20,40 @@ test "q quits, and the terminal is put back" {
   Stdin.after(2s, "q")
   expect main() == 0 and Terminal.mode is :normal
   expect Stdout.out.contains("*")
+}
+
+// Grows a flake through two nudges, and returns the strokes that a terminal then shows.
+fn strokes_on_terminal() -> Map<(Int, Int), tui.Style> {
+  run_as_written()
+  Stdin.after(1s, "f")
+  Stdin.after(4s, "\x1b[B")
+  Stdin.after(8s, "\x1b[C")
+  Stdin.after(12s, "q")
+  expect main() == 0
+
+  // Leaving the full screen would clear it.
+  (drawn, _) = Stdout.out.cut_bytes("\x1b[?1049l")
+  var terminal = tui.Pane.new(80, 24, 0)
+  _ = terminal.push(drawn)
+  read_strokes(terminal.frame(0), 39, 11)
+}
+
+test "each nudge leaves a band that reaches the terminal" {
+  Env.vars["TERM"] = "xterm-256color"
+  Env.vars["COLORTERM"] = "truecolor"
+  spells = [
+    Weather {},
+    Weather { humidity: :fair },
+    Weather { humidity: :fair, temperature: :crisp },
+  ]
+  expect arm_bands(strokes_on_terminal()) == spells.map(spell => tint(spell).color())
+}
+
+test "with 256 colors, the bands still differ and the strokes can be seen" {
+  Env.vars["TERM"] = "xterm-256color"
+  strokes = strokes_on_terminal()
+  expect Set.of(arm_bands(strokes).map(color => "{color}")).size == 3
+  expect strokes.all((_, style) => style.color is :numbered(_) and style.color != style.background)
 }
 
 test "Ctrl-C isn't a success" {

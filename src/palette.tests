@@ -2,6 +2,18 @@ fn distance(a: Rgb, b: Rgb) -> Int {
   (Int(a.red) - b.red).abs() + (Int(a.green) - b.green).abs() + (Int(a.blue) - b.blue).abs()
 }
 
+// What a terminal with 256 colors is sent for this weather's tint.
+fn in_256_colors(weather: Weather) -> Text {
+  run = tui.Run { text: "*", style: tui.Style { color: tint(weather).color() } }
+  tui.format_runs([run], :ansi256)
+}
+
+test "one nudge changes the tint on a terminal with 256 colors too" {
+  weather = Weather { humidity: each(Humidity.all), temperature: each(Temperature.all) }
+  nudged = weather.nudged(each(:damper, :warmer))
+  expect nudged == weather or in_256_colors(nudged) != in_256_colors(weather)
+}
+
 test "one nudge changes the tint by enough to see" {
   a = Weather { humidity: each(Humidity.all), temperature: each(Temperature.all) }
   if Humidity.all.get(Int(a.humidity) + 1) is some(humidity) {

@@ -109,6 +109,9 @@ fn look_between(west: Look, east: Look) -> Look {
 }
 
 fn Scene.cell_look(self, hex: Hex) -> Look {
+  // Ice is inked in the tint that it froze in, whatever the weather is now.
+  claim if @crystal.at(hex) is :ice(weather) { result.ink == tint(weather) }
+
   match @crystal.at(hex) {
     :ice(weather) => ice_look(sketch.ice_shape(@crystal, hex, weather))
     :air(vapor, frost) => @air_look(hex.spot(), vapor, frost)

@@ -1,9 +1,38 @@
-import ./flakes { grow_to, grown, grown_through, in_ascii, looks_sixfold, read_drawing }
+import ./flakes {
+  arm_bands, grow_to, grown, grown_through, ice_of, in_ascii, looks_sixfold, read_drawing,
+  read_strokes,
+}
+import ./weather { Humidity, Temperature }
 
 fn painted(scene: Scene, columns: Int, rows: Int) -> Text {
   var frame = tui.Frame.new((columns, rows))
   paint(edit frame, scene)
   in_ascii(frame.text())
+}
+
+// The strokes that are painted in a frame with just this much room.
+fn strokes_in(room: Int, scene: Scene) -> Map<(Int, Int), tui.Style> {
+  var frame = tui.Frame.new((4 * room + 1, 2 * room + 1))
+  paint(edit frame, scene)
+  read_strokes(frame, 2 * room, room)
+}
+
+fn position(hex: Hex) -> (Int, Int) { (2 * hex.q + hex.r, hex.r) }
+
+fn color_of(crystal: Crystal, hex: Hex) -> tui.Color {
+  :ice(weather) = crystal.at(hex) else panic("that cell is air")
+  tint(weather).color()
+}
+
+// Whether a character is enough brighter than its background to be seen at a glance. The
+// closest case is a joint in the darkest tint, which shares its background with the palest plate.
+fn stands_out(style: tui.Style) -> Bool {
+  brightness(style.color) >= brightness(style.background) + 100
+}
+
+fn brightness(color: tui.Color) -> Int {
+  :rgb(red, green, blue) = color else panic("that isn't a 24-bit color")
+  Int(red) + green + blue
 }
 
 test "a flake that has just enough room is painted whole" (spells: [Weather; 4], seed: u64) {
@@ -22,6 +51,84 @@ test "ice is painted in the tint of the weather that it froze in" {
   scene = Scene { crystal, weather: Weather {} }
   expect scene.cell_look(Hex { q: 3, r: 0 }).ink == tint(first)
   expect scene.cell_look(Hex { q: 6, r: 0 }).ink == tint(second)
+}
+
+test "on the screen, each stroke has its cell's tint, whatever the weather is now" (
+  spells: [Weather; 4],
+  seed: u64,
+  weather: Weather,
+  shows_vapor: Bool,
+) {
+  crystal = grown_through(spells, seed)
+  strokes = strokes_in(12, Scene { crystal, weather, shows_vapor })
+  for hex in ice_of(crystal) {
+    expect strokes.get(position(hex))?.color == color_of(crystal, hex)
+  }
+
+  for (column, row), style in strokes {
+    expect stands_out(style)
+    is_joint = (column - row) % 2 != 0
+    if is_joint {
+      expect [column - 1, column + 1].any(end => strokes.get((end, row))?.color == style.color)
+    }
+  }
+}
+
+test "on a reduced screen, each stroke has the tint of the ice that it stands for" (
+  spells: [Weather; 4],
+  seed: u64,
+  weather: Weather,
+  shows_vapor: Bool,
+) {
+  crystal = grown_through(spells, seed)
+  ice = ice_of(crystal)
+  for room in 1..12 {
+    strokes = strokes_in(room, Scene { crystal, weather, shows_vapor })
+    expect strokes.has((0, 0)) and strokes.all((_, style) => stands_out(style))
+    for (column, row), style in strokes {
+      if (column - row) % 2 != 0 { continue }
+      hex = Hex { q: (column - row) / 2, r: row }
+      expect strokes.get(position(hex.turned())) == style
+      expect strokes.get(position(hex.mirrored())) == style
+
+      // Scaled down, that ice is within two cells of the stroke.
+      expect ice.any(real => {
+        offset = Hex { q: real.q * room - hex.q * 12, r: real.r * room - hex.r * 12 }
+        offset.ring() < 2 * 12 and color_of(crystal, real) == style.color
+      })
+    }
+  }
+}
+
+test "each change in the weather leaves a band on the screen, at full size and reduced" {
+  spells = [
+    Weather { humidity: :arid, temperature: :mild },
+    Weather { humidity: :saturated, temperature: :bitter },
+    Weather { humidity: :damp, temperature: :bitter },
+    Weather { humidity: :damp, temperature: :frigid },
+  ]
+
+  scene = Scene { crystal: grown_through(spells, 1), weather: Weather {} }
+  expect arm_bands(strokes_in(each(4..=13), scene)) == spells.map(spell => tint(spell).color())
+}
+
+test "the ice of every weather stands out, as a plate or as a line" {
+  weather = Weather { humidity: each(Humidity.all), temperature: each(Temperature.all) }
+  strokes = strokes_in(1, Scene { crystal: grown(1, weather), weather, shows_vapor: true })
+  expect strokes.size == 9
+  expect strokes.all((_, style) => style.color == tint(weather).color() and stands_out(style))
+}
+
+test "frost, motes and vapor are all brighter than what's behind them" {
+  shows_vapor = each(false, true)
+  var crystal = grown(6, Weather {}), frame = tui.Frame.new((49, 25))
+  for _ in 0..30 { crystal.step(Weather {}) }
+  paint(edit frame, Scene { crystal, weather: Weather {}, shows_vapor })
+  for glyph in if shows_vapor { ["·", ":"] } else { ["·", "."] } {
+    runs = frame.runs().flat_map(row => row.filter(run => run.text.contains(glyph)))
+    expect not runs.is_empty()
+    expect runs.all(run => brightness(run.style.color) >= brightness(run.style.background) + 60)
+  }
 }
 
 test "frost shows around the speck before anything freezes" {
