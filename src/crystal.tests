@@ -57,6 +57,58 @@ test "damp air makes more branches than dry air, at every temperature" {
   expect damp >= dry + 12 and damp >= 2 * dry
 }
 
+// A lull can starve one flake's buds, so this is the average of three.
+fn usual_branch_count(weather: Weather) -> Int {
+  [1, 2, 3].sum(seed => branch_count(grown(20, weather, u64(seed)))) / 3
+}
+
+// One more branch on each side of all six arms.
+const visibly_more = 12
+
+// The six arms, with three branches on each side.
+const feathery = 6 + 3 * visibly_more
+
+// Mild air fills in between the branches, so there it takes damper air to show them.
+table driest_for_ferns(temperature: Temperature) -> Humidity {
+  :bitter or :frigid or :cold or :crisp => :fair
+  :chilly or :cool                      => :damp
+  :mild                                 => :saturated
+}
+
+test "damper air makes more branches, at every setting of the weather" {
+  set_time_limit(120s)
+  temperature = each(Temperature.all)
+  counts = Humidity.all.map(humidity => usual_branch_count(Weather { humidity, temperature }))
+  (arid, dry) = (counts[Int(Humidity.arid)], counts[Int(Humidity.dry)])
+  expect arid <= 6
+  if temperature is :bitter | :frigid { expect dry >= arid + visibly_more }
+
+  for at, humidity in Humidity.all {
+    count = counts[at]
+    expect counts[..at].all(drier => drier < count + visibly_more)
+    if at >= Int(driest_for_ferns(temperature)) {
+      expect count >= feathery and count >= dry + visibly_more
+    }
+
+    // The status line's hint is true as well.
+    match Weather { humidity, temperature }.habit() {
+      "feathery branches" => expect count >= feathery
+      "sparse branches" => expect 6 < count < feathery
+      "thin arms" => expect count == 6
+      else => {}
+    }
+  }
+}
+
+test "a nudge changes the branching of a flake that's already growing" {
+  (arid, damp) = (Weather { humidity: :arid }, Weather { humidity: each(:fair, :damp, :saturated) })
+  var dampened = grown(8, arid), dried = grown(8, damp)
+  _ = grow_to(edit dampened, 20, damp)
+  _ = grow_to(edit dried, 20, arid)
+  expect branch_count(dampened) >= branch_count(grown(20, arid)) + 2 * visibly_more
+  expect branch_count(dried) <= branch_count(grown(20, damp)) - 2 * visibly_more
+}
+
 test "mild, dry air makes a broad plate" {
   // A whole hexagon of this size has 397 cells.
   expect ice_of(grown(11, Weather { humidity: :arid, temperature: :mild })).size > 300

@@ -56,3 +56,9 @@ pub proof fn more_vapor_never_slows_growth(site: Site, less: Vapor, more: Vapor,
   require less <= more
   claim frost_gain(site, less, weather) <= frost_gain(site, more, weather)
 }
+
+// In any weather but the driest, rich vapor starts a side branch wherever there's a place for one.
+pub proof fn rich_vapor_starts_a_branch(site: Site, vapor: Vapor, weather: Weather) {
+  require site is :fork | :flank, vapor >= 40 * one_percent, weather.humidity is not :arid
+  claim frost_gain(site, vapor, weather) > 0
+}
