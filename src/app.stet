@@ -1,6 +1,6 @@
 // The program's state, and what time and the watcher can do to it. This module knows nothing about
 // the screen, apart from how much room it's told that there is.
-import ./crystal { Crystal, keeps_ice }
+import ./crystal { Crystal, keeps_ice, new_ice_records }
 import ./hex { Hex, center }
 import ./weather { Nudge, Weather }
 
@@ -38,6 +38,10 @@ pub fn App.tick(edit self, room: Size) {
   }
 
   claim if old @is_paused { identical(self, old self) }
+
+  // A flake with no room to grow just waits, with its frost and vapor as they were.
+  claim if old @crystal.reach >= room { identical(@crystal, old @crystal) }
+  claim @weather == old @weather and new_ice_records(old @crystal, @crystal, @weather)
 
   if @is_paused { return }
   @ticks += 1

@@ -92,6 +92,15 @@ pub spec fn keeps_ice(earlier: Crystal, later: Crystal) -> Bool {
   }
 }
 
+// Whether all the ice that only the later crystal has is in this weather's tint.
+pub spec fn new_ice_records(earlier: Crystal, later: Crystal, weather: Weather) -> Bool {
+  every spot: Spot {
+    if later.at_spot(spot) is :ice(tint) and earlier.at_spot(spot) is not :ice(_) {
+      tint == weather
+    }
+  }
+}
+
 // Whether a cell touches ice, and has vapor in it or beside it.
 spec fn Crystal.could_freeze(self, spot: Spot) -> Bool {
   neighbors = spot.hex().neighbors()

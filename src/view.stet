@@ -3,7 +3,7 @@ import extra/term_ui as ui
 import extra/tui { Run, Style }
 import ./album
 import ./app { App, tick_period }
-import ./crystal
+import ./crystal { keeps_ice }
 import ./layout { Layout, panel_columns }
 import ./palette { night, tint, white }
 import ./sky { Scene }
@@ -29,6 +29,10 @@ const other_keys: List<(Text, Text)> = [
 // This runs again after every key or timer, so change the state only inside a handler, such as
 // `if ui.is_pressed(…)` or `if ui.every(…)`.
 pub fn show(edit app: App) {
+  // No key, timer or size of window costs the crystal any ice, except the key that starts again.
+  claim if App.start_again never called { keeps_ice(old app.crystal, app.crystal) }
+  claim before App.start_again(_, _) { ui.is_pressed(:char('n')) returned true }
+
   handle_keys(edit app)
   if app.notice is some(notice) and ui.after(notice, notice_time) { app.notice = none }
 
