@@ -1,4 +1,5 @@
 import ./sketch
+import ./weather { Humidity, Temperature }
 
 // Ticks until the flake fills its room, and returns how long that took.
 fn App.fill(edit self, room: Size) -> Duration {
@@ -15,6 +16,24 @@ fn App.fill(edit self, room: Size) -> Duration {
 test "a window of any usual size fills in a few minutes" {
   var app = App.new(1)
   expect 2m <= app.fill(each(11, 20, 35)) <= 4m
+}
+
+test "left alone, a speck fills an ordinary window in a few minutes, in any weather" {
+  weather = Weather { humidity: each(Humidity.all), temperature: each(Temperature.all) }
+  var app = App { crystal: Crystal.new(weather, 2), weather }
+  expect 2m <= app.fill(11) <= 4m
+}
+
+test "even the smallest windows fill" {
+  var app = App.new(1)
+  expect 30s <= app.fill(each(1..=5)) <= 4m
+}
+
+test "after the first rings, fast is eight times as fast" {
+  var slow = App.new(1)
+  while slow.crystal.reach < 3 { slow.tick(11) }
+  var fast = App { ..slow, is_fast: true }
+  expect (slow.fill(11) - fast.fill(11) * 8).ms().abs() <= 1000
 }
 
 test "the first ring comes within five seconds" {

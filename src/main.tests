@@ -1,6 +1,6 @@
 // These tests run the real main on a fake terminal. Time is simulated, so waiting takes no time.
 import sockets { FakeSignals }
-import system { FakeEnv, FakeLog, FakeStdin, FakeStdout }
+import system { FakeDisk, FakeEnv, FakeLog, FakeStdin, FakeStdout }
 import unix { FakeTerminal }
 import extra/tui
 import ./flakes { arm_bands, read_strokes }
@@ -8,6 +8,7 @@ import ./palette { tint }
 import ./weather { Weather }
 
 with Env = FakeEnv.new(),
+  Fs, Disk, FileInfo, FileControl = FakeDisk.new(),
   Log = FakeLog.new(),
   Signals = FakeSignals.new(),
   Stdin = FakeStdin { input: [], stays_open: true },
@@ -54,6 +55,30 @@ test "with 256 colors, the bands still differ and the strokes can be seen" {
   strokes = strokes_on_terminal()
   expect Set.of(arm_bands(strokes).map(color => "{color}")).size == 3
   expect strokes.all((_, style) => style.color is :numbered(_) and style.color != style.background)
+}
+
+test "quitting saves nothing" {
+  run_as_written()
+  Stdin.after(5s, each("q", "\x03"))
+  _ = main()
+  expect Fs.files.is_empty()
+}
+
+test "a flake outlasts a terminal that shrinks to nothing and comes back" {
+  run_as_written()
+  Stdin.after(1s, "f")
+  Stdin.after(10s, " s")
+  Terminal.after(11s, 20, 6)
+  Stdin.after(12s, " ")
+  Terminal.after(14s, 1, 1)
+  Stdin.after(16s, " ")
+  Terminal.after(17s, 80, 24)
+  Stdin.after(18s, "s")
+  Stdin.after(19s, "q")
+  expect main() == 0
+
+  before = io.read_text("snowflake-1.txt")
+  expect before.lines().size >= 9 and io.read_text("snowflake-2.txt") == before
 }
 
 test "Ctrl-C isn't a success" {

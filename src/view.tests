@@ -57,6 +57,14 @@ test "a speck appears, and grows by itself" {
   expect window.text().contains("--*--")
 }
 
+test "left alone, the flake is fully grown after two to four minutes" {
+  var window = Window.new(80, 24)
+  window.wait(2m)
+  expect window.text().contains("Growing")
+  window.wait(2m)
+  expect window.text().contains("Fully grown")
+}
+
 test "the arrows nudge the weather, as far as the ends of its scales" {
   var window = Window.new(each(80, 60), 24)
   expect window.text().contains("Humidity 90%") and window.text().contains("-14°C")
@@ -86,6 +94,12 @@ test "space pauses, and then resumes" {
   _ = window.press(" ")
   window.wait(5s)
   expect window.text().contains("--*--")
+}
+
+test "the weather can be nudged during a pause, which goes on" {
+  var window = Window.new(80, 24)
+  screen = window.press(" {down}{right}")
+  expect screen.contains("Paused") and screen.contains("Humidity 80%") and screen.contains("-11°C")
 }
 
 test "f hurries the flake along, until it's pressed again" {
