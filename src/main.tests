@@ -57,6 +57,17 @@ test "with 256 colors, the bands still differ and the strokes can be seen" {
   expect strokes.all((_, style) => style.color is :numbered(_) and style.color != style.background)
 }
 
+test "each run grows a flake of its own" {
+  run_as_written()
+  for _ in 0..4 {
+    Stdin.after(1s, "f")
+    Stdin.after(30s, "sq")
+    expect main() == 0
+  }
+
+  expect Set.of(Fs.files.values()).size > 1
+}
+
 test "quitting saves nothing" {
   run_as_written()
   Stdin.after(5s, each("q", "\x03"))

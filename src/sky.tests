@@ -131,6 +131,23 @@ test "frost, motes and vapor are all brighter than what's behind them" {
   }
 }
 
+test "on the screen, a plate has a brighter backing than a line, and thick vapor than thin" {
+  crystal = grown(11, Weather { humidity: :arid, temperature: :bitter })
+  strokes = strokes_in(11, Scene { crystal, weather: Weather {} })
+  (plate, line) = (strokes[(0, 0)].background, strokes[(10, 0)].background)
+  expect brightness(plate) > brightness(line) > brightness(night.color())
+
+  var frame = tui.Frame.new((80, 23))
+  paint(edit frame, Scene { crystal, weather: Weather {}, shows_vapor: true })
+  runs = frame.runs().flat_map(row => row)
+  backings = [".", ":"].map(glyph => {
+    runs.filter(run => run.text.contains(glyph)).map(run => brightness(run.style.background))
+  })
+
+  expect (backings[0].min() else panic("no thin vapor"))
+    < (backings[1].min() else panic("no thick vapor"))
+}
+
 test "frost shows around the speck before anything freezes" {
   var crystal = Crystal.new(Weather {}, 1)
   for _ in 0..30 { crystal.step(Weather {}) }

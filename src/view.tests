@@ -15,9 +15,15 @@ fn Window.new(columns: Int, rows: Int) -> Window {
   window
 }
 
-fn Window.text(edit self) -> Text {
-  frame = @session.render((edit provider) => with ui.View = edit provider { show(edit @app) })
-  in_ascii(frame.text())
+fn Window.frame(edit self) -> tui.Frame {
+  @session.render((edit provider) => with ui.View = edit provider { show(edit @app) })
+}
+
+fn Window.text(edit self) -> Text { in_ascii(@frame().text()) }
+
+fn Window.frost_color(edit self) -> tui.Color? {
+  runs = @frame().runs().flat_map(row => row)
+  runs.first_where(run => run.text.contains("·"))?.style.color
 }
 
 fn Window.wait(edit self, time: Duration) {
@@ -83,6 +89,17 @@ test "a nudge tints the ice that forms after it" {
   window.wait(5s)
   expect window.app.crystal.at(Hex { q: 0, r: 0 }) == :ice(Weather { humidity: :damp })
   expect window.app.crystal.at(Hex { q: 1, r: 0 }) == :ice(Weather { humidity: :fair })
+}
+
+test "frost shows the tint that the next ice will have" {
+  var window = Window.new(80, 24)
+  window.wait(2s)
+  _ = window.press(" ")
+  cold = window.frost_color()
+  _ = window.press(right.repeat(4))
+  mild = window.frost_color()
+  expect cold is :rgb(red, _, blue) and blue > red
+  expect mild is :rgb(red, _, blue) and red > blue
 }
 
 test "space pauses, and then resumes" {
