@@ -68,11 +68,14 @@ pub fn Hex.stretched(self, from: Size, to: Size, inset: Size) -> Hex {
   q = stretch(@q, from, to, inset)
   r = stretch(@r, from, to, inset)
   s = stretch(@s(), from, to, inset)
+
+  // A cell's ring is the sum of its two smaller coordinates, whichever pair those are.
   prove if inset == 0 and to >= from {
     (if @q.abs() + @r.abs() > from { q.abs() + r.abs() > to })
       and (if @q.abs() + @s().abs() > from { q.abs() + s.abs() > to })
       and (if @r.abs() + @s().abs() > from { r.abs() + s.abs() > to })
   } by {
+    // The same reason holds for each pair.
     sum_is_beyond(@q.abs(), @r.abs(), q.abs(), r.abs(), from, to)
     sum_is_beyond(@q.abs(), @s().abs(), q.abs(), s.abs(), from, to)
     sum_is_beyond(@r.abs(), @s().abs(), r.abs(), s.abs(), from, to)

@@ -65,7 +65,7 @@ fn Scene.look(self, place: Place, room: Size) -> Look {
 
 // The crystal's cell that's shown at this cell of the screen.
 fn Scene.shown_at(self, hex: Hex, room: Size) -> Hex {
-  // A flake that fits is shown cell for cell. One that doesn't is reduced, and isn't cropped.
+  // A flake that fits is shown cell for cell. Reducing one brings it inside the room.
   claim if @crystal.reach <= room { result == hex }
   claim if hex.ring() > room { not @crystal.is_ice(result) }
   claim if hex == center { result == center }
