@@ -23,6 +23,15 @@ test "q quits, and the terminal is put back" {
   expect Stdout.out.contains("*")
 }
 
+// What the terminal showed just before the program ended.
+fn last_screen() -> tui.Frame {
+  // Leaving the full screen would clear it.
+  (drawn, _) = Stdout.out.cut_bytes("\x1b[?1049l")
+  var terminal = tui.Pane.new(80, 24, 0)
+  _ = terminal.push(drawn)
+  terminal.frame(0)
+}
+
 // Grows a flake through two nudges, and returns the strokes that a terminal then shows.
 fn strokes_on_terminal() -> Map<(Int, Int), tui.Style> {
   run_as_written()
@@ -31,12 +40,7 @@ fn strokes_on_terminal() -> Map<(Int, Int), tui.Style> {
   Stdin.after(8s, "\x1b[C")
   Stdin.after(12s, "q")
   expect main() == 0
-
-  // Leaving the full screen would clear it.
-  (drawn, _) = Stdout.out.cut_bytes("\x1b[?1049l")
-  var terminal = tui.Pane.new(80, 24, 0)
-  _ = terminal.push(drawn)
-  read_strokes(terminal.frame(0), 39, 11)
+  read_strokes(last_screen(), 39, 11)
 }
 
 test "each nudge leaves a band that reaches the terminal" {
@@ -55,6 +59,18 @@ test "with 256 colors, the bands still differ and the strokes can be seen" {
   strokes = strokes_on_terminal()
   expect Set.of(arm_bands(strokes).map(color => "{color}")).size == 3
   expect strokes.all((_, style) => style.color is :numbered(_) and style.color != style.background)
+}
+
+test "with 16 colors, the strokes can be seen after one nudge warmer" {
+  run_as_written()
+  Env.vars["TERM"] = "xterm"
+  Stdin.after(1s, "f\x1b[C")
+  Stdin.after(8s, "q")
+  expect main() == 0
+
+  strokes = read_strokes(last_screen(), 39, 11)
+  expect strokes.size > 12
+  expect strokes.count((_, style) => style.color == style.background) == 0
 }
 
 test "each run grows a flake of its own" {
