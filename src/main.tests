@@ -5,7 +5,7 @@ import unix { FakeTerminal }
 import extra/tui
 import ./flakes { arm_bands, read_strokes }
 import ./palette { tint }
-import ./weather { Weather }
+import ./weather { Humidity, Temperature, Weather }
 
 with Env = FakeEnv.new(),
   Fs, Disk, FileInfo, FileControl = FakeDisk.new(),
@@ -71,6 +71,38 @@ test "with 16 colors, the strokes can be seen after one nudge warmer" {
   strokes = read_strokes(last_screen(), 39, 11)
   expect strokes.size > 12
   expect strokes.count((_, style) => style.color == style.background) == 0
+}
+
+const end_of_frame = "\x1b[?2026l"
+
+// The arrow keys that set this weather, by way of the driest and coldest.
+fn keys_for(weather: Weather) -> Text {
+  to_the_corner = "\x1b[B".repeat(Humidity.all.size) + "\x1b[D".repeat(Temperature.all.size)
+  to_the_corner + "\x1b[A".repeat(Int(weather.humidity)) + "\x1b[C".repeat(Int(weather.temperature))
+}
+
+// A terminal with few colors rounds each one, so this looks at what's really sent to it.
+test "in any weather, every character in every frame differs from its background" {
+  set_time_limit(120s)
+  run_as_written()
+  Env.vars["TERM"] = each("xterm", "xterm-256color")
+  weather = Weather { humidity: each(Humidity.all), temperature: each(Temperature.all) }
+  Stdin.after(100ms, keys_for(weather) + "nf")
+  Stdin.after(3s, "v")
+  Stdin.after(6s, "q")
+  expect main() == 0
+
+  var terminal = tui.Pane.new(80, 24, 0), seen = Set<Char>()
+  for drawn in (Stdout.out.utf8() else panic("that isn't text")).split_text(end_of_frame) {
+    _ = terminal.push(drawn)
+    for run in terminal.frame(0).runs().flat_map(row => row) {
+      expect run.text.is_blank() or run.style.color != run.style.background
+      seen.extend(run.text.char_list())
+    }
+  }
+
+  // There was ice, frost and vapor to look at.
+  expect "─\u{2572}\u{2571}*·.:".char_list().all(glyph => seen.has(glyph))
 }
 
 test "each run grows a flake of its own" {
