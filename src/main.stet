@@ -21,11 +21,14 @@ const time_to_stop = 5s
 
 // Takes over the terminal, runs the view until it ends, and then puts the terminal back.
 fn run_on_screen(edit app: App) -> ui.Ending {
+  support = terminal.palette(:output)
   (ending, received) = terminal.full_screen(time_to_stop, screen => with ScreenIo = screen.io() {
     ui.run(
       edit app,
       ui.Options { uses_mouse: false },
-      (edit draft, edit provider) => with ui.View = edit provider { view.show(edit draft) },
+      (edit draft, edit provider) => with ui.View = edit provider {
+        view.show(edit draft, support)
+      },
     )
   })
 

@@ -54,6 +54,13 @@ test "each nudge leaves a band that reaches the terminal" {
   expect arm_bands(strokes_on_terminal()) == spells.map(spell => tint(spell).color())
 }
 
+test "plates have a shade behind them, unless there are only 16 colors" {
+  (name, is_shaded) = each(("xterm-256color", true), ("xterm", false))
+  Env.vars["TERM"] = name
+  strokes = strokes_on_terminal()
+  expect (strokes[(0, 0)].background != strokes[(4, 0)].background) == is_shaded
+}
+
 test "with 256 colors, the bands still differ and the strokes can be seen" {
   Env.vars["TERM"] = "xterm-256color"
   strokes = strokes_on_terminal()

@@ -1,17 +1,20 @@
+import colors { ColorSupport }
+
 fn distance(a: Rgb, b: Rgb) -> Int {
   (Int(a.red) - b.red).abs() + (Int(a.green) - b.green).abs() + (Int(a.blue) - b.blue).abs()
 }
 
-// What a terminal with 256 colors is sent for this weather's tint.
-fn in_256_colors(weather: Weather) -> Text {
+// What a terminal with these colors is sent for this weather's tint.
+fn as_sent(weather: Weather, support: ColorSupport) -> Text {
   run = tui.Run { text: "*", style: tui.Style { color: tint(weather).color() } }
-  tui.format_runs([run], :ansi256)
+  tui.format_runs([run], support)
 }
 
-test "one nudge changes the tint on a terminal with 256 colors too" {
+test "one nudge changes the tint on a terminal with 256 or 16 colors too" {
+  support: ColorSupport = each(:ansi256, :ansi16)
   weather = Weather { humidity: each(Humidity.all), temperature: each(Temperature.all) }
   nudged = weather.nudged(each(:damper, :warmer))
-  expect nudged == weather or in_256_colors(nudged) != in_256_colors(weather)
+  expect nudged == weather or as_sent(nudged, support) != as_sent(weather, support)
 }
 
 test "one nudge changes the tint by enough to see" {

@@ -16,6 +16,7 @@ pub data Scene {
   crystal: read Crystal,
   weather: Weather,
   shows_vapor: Bool = false,
+  shades_paper: Bool = true,  // whether there's anything but the night behind the characters
   ticks: Size = 0,
 }
 
@@ -49,7 +50,8 @@ pub fn paint(edit frame: tui.Frame, scene: Scene) {
   for row in 0..frame.rows {
     for column in 0..frame.columns {
       look = scene.look(sketch.place_at(column - middle_column, row - middle_row), room)
-      style = tui.Style { color: look.ink.color(), background: look.paper.color() }
+      paper = if scene.shades_paper { look.paper } else { night }
+      style = tui.Style { color: look.ink.color(), background: paper.color() }
       frame.put(column, row, look.glyph, style)
     }
   }

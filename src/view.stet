@@ -1,4 +1,5 @@
 // What the screen shows, and what each key does.
+import colors { ColorSupport }
 import extra/term_ui as ui
 import extra/tui { Run, Style }
 import ./album
@@ -28,7 +29,7 @@ const other_keys: List<(Text, Text)> = [
 
 // This runs again after every key or timer, so change the state only inside a handler, such as
 // `if ui.is_pressed(…)` or `if ui.every(…)`.
-pub fn show(edit app: App) {
+pub fn show(edit app: App, support: ColorSupport) {
   // No key, timer or size of window costs the crystal any ice, except the key that starts again.
   claim if App.start_again never called { keeps_ice(old app.crystal, app.crystal) }
   claim before App.start_again(_, _) { ui.is_pressed(:char('n')) returned true }
@@ -40,8 +41,9 @@ pub fn show(edit app: App) {
     layout = Layout(columns, rows)
     if ui.every("grow", tick_period) { app.tick(layout.room) }
 
+    scene = scene_of(app, support)
     ui.column(height: :fill, style: faint, () => {
-      if layout.has_panels { sky_between_panels(app) } else { sky_above_footer(app) }
+      if layout.has_panels { sky_between_panels(scene) } else { sky_above_footer(scene) }
       ui.label(status(app, layout.room), align: :center)
     })
   })
@@ -66,17 +68,29 @@ fn save(app: App) -> Text {
   "Saved {name}"
 }
 
-fn sky_between_panels(app: App) {
+fn scene_of(app: App, support: ColorSupport) -> Scene {
+  Scene {
+    crystal: app.crystal,
+    weather: app.weather,
+    shows_vapor: app.shows_vapor,
+    // With 16 colors, a shade often rounds to the same color as the ink on it.
+    shades_paper: support is not :ansi16,
+    ticks: app.ticks,
+  }
+}
+
+fn sky_between_panels(scene: Scene) {
+  weather = scene.weather
   ui.row(height: :fill, () => {
     side_panel(() => {
-      ui.label("Humidity {app.weather.humidity.percent}%")
-      gauge(Humidity.all.map(humidity => Weather { ..app.weather, humidity }), app.weather)
+      ui.label("Humidity {weather.humidity.percent}%")
+      gauge(Humidity.all.map(humidity => Weather { ..weather, humidity }), weather)
       ui.label("")
-      ui.label("Air at {app.weather.temperature.celsius}°C")
-      gauge(Temperature.all.map(temperature => Weather { ..app.weather, temperature }), app.weather)
+      ui.label("Air at {weather.temperature.celsius}°C")
+      gauge(Temperature.all.map(temperature => Weather { ..weather, temperature }), weather)
     })
 
-    show_sky(app)
+    show_sky(scene)
     side_panel(
       () => for (key, action) in weather_keys + other_keys {
         ui.styled_text(
@@ -103,9 +117,9 @@ fn gauge(settings: [Weather], current: Weather) {
   )
 }
 
-fn sky_above_footer(app: App) {
-  show_sky(app)
-  weather = app.weather
+fn sky_above_footer(scene: Scene) {
+  show_sky(scene)
+  weather = scene.weather
   ui.label(
     "↑↓ Humidity {weather.humidity.percent}%  ←→ Air at {weather.temperature.celsius}°C",
     style: Style { color: tint(weather).color() },
@@ -115,16 +129,7 @@ fn sky_above_footer(app: App) {
   ui.label(other_keys.map(((key, action)) => "{key} {action}").join("  "), align: :center)
 }
 
-fn show_sky(app: App) {
-  scene = Scene {
-    crystal: app.crystal,
-    weather: app.weather,
-    shows_vapor: app.shows_vapor,
-    ticks: app.ticks,
-  }
-
-  ui.canvas((edit frame) => sky.paint(edit frame, scene))
-}
+fn show_sky(scene: Scene) { ui.canvas((edit frame) => sky.paint(edit frame, scene)) }
 
 fn status(app: App, room: Size) -> Text {
   if app.notice is some(notice) { return notice }

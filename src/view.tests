@@ -16,7 +16,7 @@ fn Window.new(columns: Int, rows: Int) -> Window {
 }
 
 fn Window.frame(edit self) -> tui.Frame {
-  @session.render((edit provider) => with ui.View = edit provider { show(edit @app) })
+  @session.render((edit provider) => with ui.View = edit provider { show(edit @app, :true_color) })
 }
 
 fn Window.text(edit self) -> Text { in_ascii(@frame().text()) }
