@@ -112,6 +112,15 @@ test "each change in the weather leaves a band on the screen, at full size and r
   expect arm_bands(strokes_in(each(4..=13), scene)) == spells.map(spell => tint(spell).color())
 }
 
+test "a band begins as far out on the west arm as on the east" {
+  var crystal = grown(2, Weather { humidity: :arid })
+  _ = grow_to(edit crystal, 4, Weather { humidity: :arid, temperature: :bitter })
+  strokes = strokes_in(4, Scene { crystal, weather: Weather {} })
+  for column in 1..=8 {
+    expect strokes[(-column, 0)].color == strokes[(column, 0)].color
+  }
+}
+
 test "the ice of every weather stands out, as a plate or as a line" {
   weather = Weather { humidity: each(Humidity.all), temperature: each(Temperature.all) }
   strokes = strokes_in(1, Scene { crystal: grown(1, weather), weather, shows_vapor: true })
