@@ -78,20 +78,27 @@ pub fn in_ascii(screen: Str) -> Text {
   text
 }
 
-// The style of each of the ice's strokes on a screen, by its column and row from the center.
-pub fn read_strokes(frame: tui.Frame, column: Int, row: Int) -> Map<(Int, Int), tui.Style> {
-  var strokes = Map<(Int, Int), tui.Style>()
+// Each character on a screen and its style, by its column and row from the center.
+pub fn read_screen(frame: tui.Frame, column: Int, row: Int) -> Map<(Int, Int), (Char, tui.Style)> {
+  var characters = Map<(Int, Int), (Char, tui.Style)>()
   for y, runs in frame.runs() {
     var x = 0
     for run in runs {
       for glyph in run.text.chars {
-        if Stroke.all.any(stroke => stroke.on_screen == "{glyph}") {
-          strokes[(x - column, y - row)] = run.style
-        }
-
+        characters[(x - column, y - row)] = (glyph, run.style)
         x += 1
       }
     }
+  }
+
+  characters
+}
+
+// The style of each of the ice's strokes on a screen, by its column and row from the center.
+pub fn read_strokes(frame: tui.Frame, column: Int, row: Int) -> Map<(Int, Int), tui.Style> {
+  var strokes = Map<(Int, Int), tui.Style>()
+  for position, (glyph, style) in read_screen(frame, column, row) {
+    if Stroke.all.any(stroke => stroke.on_screen == "{glyph}") { strokes[position] = style }
   }
 
   strokes

@@ -1,6 +1,6 @@
 import ./flakes {
   arm_bands, grow_to, grown, grown_through, ice_of, in_ascii, looks_sixfold, read_drawing,
-  read_strokes,
+  read_screen, read_strokes,
 }
 import ./weather { Humidity, Temperature }
 
@@ -118,6 +118,35 @@ test "a band begins as far out on the west arm as on the east" {
   strokes = strokes_in(4, Scene { crystal, weather: Weather {} })
   for column in 1..=8 {
     expect strokes[(-column, 0)].color == strokes[(column, 0)].color
+  }
+}
+
+table in_a_mirror(glyph: Char) -> Char {
+  '\u{2572}' => '\u{2571}'
+  '\u{2571}' => '\u{2572}'
+  else       => glyph
+}
+
+type Room = Int where 0 <= it <= 13
+
+// Only these two mirrors, and the half turn that they make, take every character to another. A
+// sixth of a turn does that for the cells, but not for the spaces between them.
+test "the whole sky is the same in either mirror, to the last character and color" (
+  spells: [Weather; 4],
+  seed: u64,
+  room: Room,
+  shows_vapor: Bool,
+  ticks: u16,
+) {
+  crystal = grown_through(spells, seed)
+  var frame = tui.Frame.new((4 * room + 9, 2 * room + 1))
+  paint(edit frame, Scene { crystal, weather: spells[0], shows_vapor, ticks })
+
+  screen = read_screen(frame, 2 * room + 4, room)
+  expect screen.size == frame.columns * frame.rows
+  for (column, row), (glyph, style) in screen {
+    expect screen[(-column, row)] == (in_a_mirror(glyph), style)
+    expect screen[(column, -row)] == (in_a_mirror(glyph), style)
   }
 }
 
