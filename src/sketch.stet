@@ -15,8 +15,9 @@ pub table Stroke | on_screen: Str | in_text: Str {
 // How an icy cell looks. A solid one is part of a plate, or a rib that runs through one.
 pub data Ice { stroke: Stroke, is_solid: Bool, weather: Weather }
 
-// What a character shows: a cell, or the space between two cells of a row.
-pub type Place = cell(Hex) | between(west: Hex, east: Hex)
+// What a character shows: a cell, or the space between two cells of a row. Those are told apart by
+// which is nearer to the middle column, so that both halves of the flake are drawn alike.
+pub type Place = cell(Hex) | between(inner: Hex, outer: Hex)
 
 // The column that a cell is drawn in, measured from the center. Its row is its `r`.
 pub spec fn column_of(hex: Hex) -> Int { 2 * hex.q + hex.r }
@@ -29,7 +30,8 @@ pub fn place_at(column: Int, row: Int) -> Place {
 
   q = (column - row).floor_div(2)
   if (column - row) % 2 == 0 { return :cell(Hex { q, r: row }) }
-  :between(Hex { q, r: row }, Hex { q: q + 1, r: row })
+  (west, east) = (Hex { q, r: row }, Hex { q: q + 1, r: row })
+  if column < 0 { :between(east, west) } else { :between(west, east) }
 }
 
 fn ice_at(crystal: Crystal, hex: Hex) -> Ice? {
@@ -50,9 +52,10 @@ pub fn ice_shape(crystal: Crystal, hex: Hex, weather: Weather) -> Ice {
   Ice { stroke, is_solid: stroke is :plate or is_buried, weather }
 }
 
-// The level stroke that carries on across the space between two cells, if there is one.
-pub fn joint(west: Ice?, east: Ice?) -> Ice? {
-  [try west, try east].first_where(ice => ice.stroke is :level)
+// The level stroke that carries on across the space between two cells, if there is one. It belongs
+// to the outer cell where it could be either's, since that's the one that grew across the space.
+pub fn joint(inner: Ice?, outer: Ice?) -> Ice? {
+  [try outer, try inner].first_where(ice => ice.stroke is :level)
 }
 
 // The whole flake, with no colors and no vapor.
@@ -78,7 +81,7 @@ fn drawing(crystal: Crystal) -> List<List<Ice?>> {
   List.filled_by(2 * reach + 1, row => {
     List.filled_by(4 * reach + 1, column => match place_at(column - 2 * reach, row - reach) {
       :cell(hex) => ice_at(crystal, hex)
-      :between(west, east) => joint(ice_at(crystal, west), ice_at(crystal, east))
+      :between(inner, outer) => joint(ice_at(crystal, inner), ice_at(crystal, outer))
     })
   })
 }

@@ -60,8 +60,8 @@ pub fn paint(edit frame: tui.Frame, scene: Scene) {
 fn Scene.look(self, place: Place, room: Size) -> Look {
   match place {
     :cell(hex) => @cell_look(@shown_at(hex, room))
-    :between(west, east) =>
-      look_between(@cell_look(@shown_at(west, room)), @cell_look(@shown_at(east, room)))
+    :between(inner, outer) =>
+      look_between(@cell_look(@shown_at(inner, room)), @cell_look(@shown_at(outer, room)))
   }
 }
 
@@ -104,9 +104,9 @@ pub proof fn a_reduced_flake_is_sixfold(scene: Scene, hex: Hex, room: Size) {
   symmetric_cells_share_a_spot(hex)
 }
 
-fn look_between(west: Look, east: Look) -> Look {
-  paper = west.paper.toward(east.paper, 50)
-  ice = sketch.joint(west.ice, east.ice) else return Look { paper }
+fn look_between(inner: Look, outer: Look) -> Look {
+  paper = inner.paper.toward(outer.paper, 50)
+  ice = sketch.joint(inner.ice, outer.ice) else return Look { paper }
   Look { ..ice_look(ice), paper }
 }
 
