@@ -254,6 +254,22 @@ test "a save that fails says why, and the flake grows on" {
   expect window.text().contains("--*--")
 }
 
+test "a save that fails says why in half of an 80-column window" {
+  var window = Window.new(40, 24)
+  Fs.free_bytes = 0
+  expect window.press("s").contains("the disk is full")
+}
+
+test "a second try that fails is reported too" {
+  var window = Window.new(80, 24)
+  Fs.free_bytes = 0
+  _ = window.press("s")
+  window.wait(3900ms)
+  _ = window.press("s")
+  window.wait(200ms)
+  expect window.text().contains("Not saved: ")
+}
+
 test "every key is listed, in a wide window or a narrow one" {
   var window = Window.new(each(80, 52), 24)
   screen = window.text()
