@@ -1,5 +1,5 @@
 import io
-import system { FakeDisk }
+import system { FakeDisk, FsError }
 import ./flakes { ice_of, in_ascii, looks_sixfold, read_drawing }
 import ./hex { Hex }
 import ./sketch
@@ -268,6 +268,35 @@ test "a second try that fails is reported too" {
   _ = window.press("s")
   window.wait(200ms)
   expect window.text().contains("Not saved: ")
+}
+
+// What a disk may say to a save, where none is a success.
+const disk_answers: List<FsError?> = [none, :full, :denied, :read_only, :missing, :too_many, :other]
+
+type AnswerNumber = Int where 0 <= it < 7
+type TicksToNextSave = Int where 0 <= it <= 45
+type UsualColumns = Int where 40 <= it <= 80
+
+test "how each save went is shown in full for four seconds, whatever came before" (
+  saves: [(AnswerNumber, TicksToNextSave); 4],
+  columns: UsualColumns,
+) {
+  var window = Window.new(columns, 8), saved_count = 0
+  for (number, ticks) in saves {
+    news = if disk_answers[number] is some(reason) {
+      Disk.draft_in_turn.answer_next(:failed(reason))
+      "Not saved: {reason}"
+    } else {
+      saved_count += 1
+      "Saved snowflake-{saved_count}.txt"
+    }
+
+    _ = window.press("s")
+    for tick in 0..=ticks {
+      expect window.text().contains(news) == (tick < 40)
+      window.wait(tick_period)
+    }
+  }
 }
 
 test "every key is listed, in a wide window or a narrow one" {
