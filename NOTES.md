@@ -29,7 +29,7 @@
   pause.
 - The weather can be nudged during a pause.
 - A saved flake is plain ASCII at full size, with no colors or vapor, under the first free number.
-  If a save fails, the status line says why and the flake carries on.
+  If a save fails, the status line says why for four seconds, and the flake carries on.
 - On a terminal with only 16 colors, the ice and the vapor are drawn on plain black, with no shading.
   One nudge always changes the tint, but two in a row can bring the same one back.
 - Quitting saves nothing.

@@ -23,6 +23,7 @@ pub type App {
   pub shows_vapor: Bool = false,
   pub readonly ticks: Size = 0,  // leaving out those that were paused
   pub notice: Text? = none,      // news for the watcher, which the screen clears after a while
+  pub readonly notice_count: Size = 0,
   work: Size = 0,
 }
 
@@ -62,6 +63,11 @@ pub fn App.nudge(edit self, nudge: Nudge) {
   claim identical(@crystal, old @crystal)
 
   @weather = @weather.nudged(nudge)
+}
+
+pub fn App.announce(edit self, take notice: Text) {
+  @notice = notice
+  @notice_count += 1
 }
 
 // Begins a new speck in the same weather.

@@ -35,7 +35,11 @@ pub fn show(edit app: App, support: ColorSupport) {
   claim before App.start_again(_, _) { ui.is_pressed(:char('n')) returned true }
 
   handle_keys(edit app)
-  if app.notice is some(notice) and ui.after(notice, notice_time) { app.notice = none }
+
+  // Each notice has a timer of its own, even if it has the same words as the last.
+  if app.notice is not none and ui.after("notice {app.notice_count}", notice_time) {
+    app.notice = none
+  }
 
   ui.with_size((columns, rows) => {
     layout = Layout(columns, rows)
@@ -57,14 +61,15 @@ fn handle_keys(edit app: App) {
   if ui.is_pressed(:char(' ')) { app.is_paused = not app.is_paused }
   if ui.is_pressed(:char('v')) { app.shows_vapor = not app.shows_vapor }
   if ui.is_pressed(:char('f')) { app.is_fast = not app.is_fast }
-  if ui.is_pressed(:char('s')) { app.notice = save(app) }
+  if ui.is_pressed(:char('s')) { app.announce(save(app)) }
   if ui.is_pressed(:char('n')) { app.start_again(crystal.fresh_seed()) }
   if ui.is_pressed(:char('q')) { ui.quit() }
 }
 
-// Saves the flake, and says how that went.
+// Saves the flake, and says how that went. A failure leaves out the file's name, so that its reason
+// fits a narrow window.
 fn save(app: App) -> Text {
-  name = album.save(app.crystal) catch e { return "Not saved: {e}" }
+  name = album.save(app.crystal) catch e { return "Not saved: {e.reason}" }
   "Saved {name}"
 }
 
