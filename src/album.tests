@@ -1,4 +1,5 @@
 import system { FakeDisk }
+import tasks
 import ./flakes { grown }
 import ./weather { Weather }
 
@@ -13,6 +14,13 @@ test "each save gets a name of its own, and leaves other files alone" {
   expect io.read_text("snowflake-1.txt") == sketch.text(small)
   expect io.read_text("snowflake-2.txt") == "mine"
   expect io.read_text("snowflake-3.txt") == sketch.text(large)
+}
+
+test "flakes that are saved at the same time each get a file" {
+  crystals = [1, 2, 3].map(reach => grown(reach, Weather {}))
+  names = tasks.map(crystals, crystal => save(crystal))
+  expect names.sorted() == ["snowflake-1.txt", "snowflake-2.txt", "snowflake-3.txt"]
+  for at, name in names { expect io.read_text("./{name}") == sketch.text(crystals[at]) }
 }
 
 test "a folder's name isn't free either" {

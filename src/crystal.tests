@@ -57,6 +57,28 @@ test "damp air makes more branches than dry air, at every temperature" {
   expect damp >= dry + 12 and damp >= 2 * dry
 }
 
+// The cells of ice that form thin lines off the arms. Unlike `branch_count`, this sees branches
+// whose ends have met.
+fn side_branch_length(crystal: Crystal) -> Int {
+  ice_of(crystal).count(hex => {
+    is_thin = hex.neighbors().count(other => crystal.is_ice(other)) <= 3
+    hex.spot().side > 0 and crystal.roots(hex).size == 1 and is_thin
+  })
+}
+
+test "from four rings on, the dampest air has side branches and the driest has none" {
+  temperature = each(Temperature.all)
+  seed: u64 = each(1, 2, 3)
+  dry = Weather { humidity: :arid, temperature }
+  damp = Weather { humidity: :saturated, temperature }
+  var bare = Crystal.new(dry, seed), branched = Crystal.new(damp, seed)
+  for reach in 4..=11 {
+    _ = grow_to(edit bare, reach, dry)
+    _ = grow_to(edit branched, reach, damp)
+    expect side_branch_length(bare) == 0 and side_branch_length(branched) >= 12
+  }
+}
+
 // A lull can starve one flake's buds, so this is the average of three.
 fn usual_branch_count(weather: Weather) -> Int {
   [1, 2, 3].sum(seed => branch_count(grown(20, weather, u64(seed)))) / 3

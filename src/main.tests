@@ -55,8 +55,14 @@ test "each nudge leaves a band that reaches the terminal" {
 }
 
 test "plates have a shade behind them, unless there are only 16 colors" {
-  (name, is_shaded) = each(("xterm-256color", true), ("xterm", false))
-  Env.vars["TERM"] = name
+  (variable, value, is_shaded) = each(
+    ("COLORTERM", "truecolor", true),
+    ("TERM", "xterm-256color", true),
+    ("TERM", "xterm", false),
+  )
+
+  Env.vars["TERM"] = "xterm"
+  Env.vars[variable] = value
   strokes = strokes_on_terminal()
   expect (strokes[(0, 0)].background != strokes[(4, 0)].background) == is_shaded
 }

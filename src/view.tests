@@ -83,6 +83,21 @@ test "the arrows nudge the weather, as far as the ends of its scales" {
   expect window.app.weather == Weather { humidity: :arid, temperature: :mild }
 }
 
+test "the gauges mark the current weather" {
+  var window = Window.new(80, 24)
+  lines = window.press("{down}{left}").lines()
+  expect lines[2].starts_with(" ▂ ▂ █ ▂ ▂ ") and lines[5].starts_with(" ▂ █ ▂ ▂ ▂ ▂ ▂ ")
+}
+
+test "motes go on drifting around a fully grown flake" {
+  var window = Window.new(80, 24)
+  _ = window.press("f")
+  window.wait(30s)
+  before = window.text()
+  window.wait(1s)
+  expect before.contains("Fully grown") and window.text() != before
+}
+
 test "a nudge tints the ice that forms after it" {
   var window = Window.new(80, 24)
   _ = window.press(down)
