@@ -1,12 +1,25 @@
 # Notes
 
 ## Open questions
+- The spec says that freezing follows from the vapor, the icy neighbors and the weather, and also
+  that the physics may be bent. Is this too much bending? Here it also depends on the cell just
+  behind each neighbor, which tells a branch's tip from a fork, and on which way the center and the
+  arms lie. So with the same vapor and one icy neighbor each, the cell ahead of an arm can freeze
+  while another never does. A rule with neighbors alone would mean new shapes and a new pace.
+- Should even a brief change in the weather leave a band? Here ice takes the tint of the moment that
+  it freezes, and at 80x24 a ring takes about 18 seconds. A change that's undone within 5 seconds
+  leaves no mark about half the time, and one that lasts 20 seconds does. Blending the weather that
+  a cell gathered its frost in would record every change, but blur the bands.
+- The spec doesn't say how much damper the air has to be for rule 4 to show. Here 100% has side
+  branches and 60% has none, once there are four rings, but neighboring settings can look alike.
+  Ferns take 80% at -11°C or colder, 90% at -8°C and -5°C, and 100% at -2°C, and damper air than
+  that adds few. At 80x24 and 70%, about one flake in three has no side branches, though the status
+  line says "sparse branches". Weaker gusts would make flakes steadier, but more alike.
 - The spec doesn't say what happens when the window becomes smaller than the crystal. Here the
   crystal is kept whole, drawn reduced, and waits. It grows again when the window has room.
-- The spec doesn't say how much damper the air has to be for rule 4 to show. Here 100% always has
-  more branches than 60%, but neighboring settings can look alike. Ferns take 80% at -11°C or
-  colder, 90% at -8°C and -5°C, and 100% at -2°C, and damper air than that adds few. At 80x24, a
-  lull in the gusts can leave one flake with no side branches even at 90%.
+- In a small window, should the flake or the list of keys come first? Here the flake does. Under 51
+  columns or 11 rows, the end of the list can be cut off, starting with q. The keys still work.
+- Should n and q ask first? Here one press discards a flake that hasn't been saved.
 
 ## Rules that must always hold
 1. My flake has sixfold symmetry, however much I fiddle.
@@ -20,9 +33,8 @@
 
 ## Other rules
 - A flake stops growing when it reaches the edge of its window. If the window grows, so does it.
-- A window with room for only a few rings fills sooner, in as little as half a minute.
-- Besides its icy neighbors, a cell's growth depends on the cell just behind each one, which tells a
-  branch's tip from a fork, and on which way the center and the arms lie.
+- A window with room for only a few rings fills sooner, in as little as half a minute. One with
+  three rows or fewer shows no flake at all.
 - Humidity has five settings from 60% to 100%, and temperature has seven from -20°C to -2°C. The
   program starts at 90% and -14°C.
 - Starting again asks no question. It keeps the weather, the speed and the vapor view, and ends a
@@ -30,6 +42,6 @@
 - The weather can be nudged during a pause.
 - A saved flake is plain ASCII at full size, with no colors or vapor, under the first free number.
   If a save fails, the status line says why for four seconds, and the flake carries on.
-- On a terminal with only 16 colors, the ice and the vapor are drawn on plain black, with no shading.
-  One nudge always changes the tint, but two in a row can bring the same one back.
+- On a terminal with only 16 colors, the ice and the vapor are drawn on plain black, with no
+  shading. One nudge always changes the tint, but two in a row can bring the same one back.
 - Quitting saves nothing.
