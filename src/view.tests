@@ -56,6 +56,15 @@ fn Window.flake(edit self, columns: Size, rows: Size) -> Map<Hex, Char> {
   read_drawing(sky, (columns - 1) / 2, (sky_rows - 1) / 2)
 }
 
+// Skips ahead to the moment that the flake has this many rings, without drawing the frames between.
+fn Window.skip_to(edit self, rings: Size) {
+  while @app.crystal.reach < rings { @app.tick(rings) }
+}
+
+fn Window.ice_in(self, weather: Weather) -> List<Hex> {
+  ice_of(@app.crystal).filter(hex => @app.crystal.at(hex) == :ice(weather))
+}
+
 test "a speck appears, and grows by itself" {
   var window = Window.new(80, 24)
   expect window.text().count("*") == 1
@@ -104,6 +113,24 @@ test "a nudge tints the ice that forms after it" {
   window.wait(5s)
   expect window.app.crystal.at(Hex { q: 0, r: 0 }) == :ice(Weather { humidity: :damp })
   expect window.app.crystal.at(Hex { q: 1, r: 0 }) == :ice(Weather { humidity: :fair })
+}
+
+test "a nudge that's undone after three seconds leaves a band on all six arms" {
+  (columns, rows) = each((80, 24), (40, 12), (200, 56))
+  (first_keys, warmer) = each(
+    ("", Weather { humidity: :damp, temperature: :crisp }),
+    ("{down.repeat(3)}{left.repeat(2)}n", Weather { humidity: :arid, temperature: :frigid }),
+  )
+
+  var window = Window.new(columns, rows)
+  _ = window.press(first_keys)
+  window.skip_to(each(0, 2, Layout(columns, rows).room - 1))
+  _ = window.press(right)
+  window.wait(3s)
+  _ = window.press(left)
+
+  band = window.ice_in(warmer)
+  expect band.size >= 6 and band.all(hex => band.has(hex.turned()))
 }
 
 test "frost shows the tint that the next ice will have" {
