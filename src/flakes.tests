@@ -3,7 +3,7 @@ import extra/tui
 import ./crystal { Crystal }
 import ./hex { Hex }
 import ./sketch { Stroke }
-import ./weather { Weather }
+import ./weather { Humidity, Temperature, Weather }
 
 // Grows the crystal until it reaches this ring, and returns the steps that it took.
 pub fn grow_to(edit crystal: Crystal, reach: Int, weather: Weather) -> Int {
@@ -21,6 +21,12 @@ pub fn grown(reach: Int, weather: Weather, seed: u64 = 1) -> Crystal {
   var crystal = Crystal.new(weather, seed)
   _ = grow_to(edit crystal, reach, weather)
   crystal
+}
+
+// The arrow keys that set this weather, by way of the driest and coldest.
+pub fn keys_for(weather: Weather) -> Text {
+  to_the_corner = "\x1b[B".repeat(Humidity.all.size) + "\x1b[D".repeat(Temperature.all.size)
+  to_the_corner + "\x1b[A".repeat(Int(weather.humidity)) + "\x1b[C".repeat(Int(weather.temperature))
 }
 
 // Every icy cell. This looks some way past the reach, so that it doesn't depend on that being

@@ -3,7 +3,7 @@ import sockets { FakeSignals }
 import system { FakeDisk, FakeEnv, FakeLog, FakeStdin, FakeStdout }
 import unix { FakeTerminal }
 import extra/tui
-import ./flakes { arm_bands, read_strokes }
+import ./flakes { arm_bands, keys_for, read_strokes }
 import ./palette { tint }
 import ./weather { Humidity, Temperature, Weather }
 
@@ -87,12 +87,6 @@ test "with 16 colors, the strokes can be seen after one nudge warmer" {
 }
 
 const end_of_frame = "\x1b[?2026l"
-
-// The arrow keys that set this weather, by way of the driest and coldest.
-fn keys_for(weather: Weather) -> Text {
-  to_the_corner = "\x1b[B".repeat(Humidity.all.size) + "\x1b[D".repeat(Temperature.all.size)
-  to_the_corner + "\x1b[A".repeat(Int(weather.humidity)) + "\x1b[C".repeat(Int(weather.temperature))
-}
 
 // A terminal with few colors rounds each one, so this looks at what's really sent to it.
 test "in any weather, every character in every frame differs from its background" {

@@ -1,6 +1,6 @@
 import io
 import system { FakeDisk, FsError }
-import ./flakes { ice_of, in_ascii, looks_sixfold, read_drawing }
+import ./flakes { ice_of, in_ascii, keys_for, looks_sixfold, read_drawing }
 import ./hex { Hex }
 import ./sketch
 
@@ -26,9 +26,9 @@ fn Window.frost_color(edit self) -> tui.Color? {
   runs.first_where(run => run.text.contains("·"))?.style.color
 }
 
-fn Window.wait(edit self, time: Duration) {
-  for _ in 0..time.ms() / tick_period.ms() {
-    @session.advance(tick_period)
+fn Window.wait(edit self, time: Duration, frame_time: Duration = tick_period) {
+  for _ in 0..time.ms() / frame_time.ms() {
+    @session.advance(frame_time)
     _ = @text()
   }
 }
@@ -270,6 +270,67 @@ test "whatever the watcher does, the screen shows a sixfold flake and no ice is 
 
     cells = window.flake(size.0, size.1)
     expect looks_sixfold(cells) and (size.0 == 0 or cells.has(Hex { q: 0, r: 0 }))
+  }
+}
+
+type RoomyColumns = Int where 5 <= it <= 90
+type RoomyRows = Int where 6 <= it <= 26
+type ArrowNumber = Int where 0 <= it < 4
+type TicksLeftAlone = Int where 0 <= it <= 400
+type Interruption = pause | no_room
+
+// A change of weather, and what goes on around it.
+data Spell {
+  ticks_before: TicksLeftAlone,
+  arrow: ArrowNumber,
+  interruption: Interruption?,  // before each half second of growing
+  is_terminal_slow: Bool,       // so that it shows only two frames a second
+}
+
+// Keeps the flake from growing for a while.
+fn Window.interrupt(edit self, interruption: Interruption) {
+  frame = @frame()
+  match interruption {
+    :pause => {
+      _ = @press(" ")
+      @wait(300ms)
+      _ = @press(" ")
+    }
+    :no_room => {
+      _ = @resize(1, 1)
+      @wait(300ms)
+      _ = @resize(frame.columns, frame.rows)
+    }
+  }
+}
+
+test "any weather that's held for three seconds of growing leaves a band" (
+  columns: RoomyColumns,
+  rows: RoomyRows,
+  seed: u64,
+  first_weather: Weather,
+  is_fast: Bool,
+  spells: [Spell; 3],
+) {
+  var window = Window.new(columns, rows)
+  room = Layout(columns, rows).room
+  _ = window.press(keys_for(first_weather))
+  window.app.start_again(seed)
+  window.app.is_fast = is_fast
+  for spell in spells {
+    for _ in 0..spell.ticks_before { window.app.tick(room) }
+    weather_before = window.app.weather
+    _ = window.press([up, down, left, right][spell.arrow])
+    weather = window.app.weather
+    if weather == weather_before or window.app.crystal.reach == room { continue }
+
+    ice_before = window.ice_in(weather).size
+    for _ in 0..6 {
+      if spell.interruption is some(interruption) { window.interrupt(interruption) }
+      window.wait(500ms, frame_time: if spell.is_terminal_slow { 500ms } else { tick_period })
+    }
+
+    expect window.ice_in(weather).size >= ice_before + 6
   }
 }
 
