@@ -6,10 +6,6 @@
   behind each neighbor, which tells a branch's tip from a fork, and on which way the center and the
   arms lie. So with the same vapor and one icy neighbor each, the cell ahead of an arm can freeze
   while another never does. A rule with neighbors alone would mean new shapes and a new pace.
-- Should even a brief change in the weather leave a band? Here ice takes the tint of the moment that
-  it freezes, and at 80x24 a ring takes about 18 seconds. A change that's undone within 5 seconds
-  leaves no mark about half the time, and one that lasts 20 seconds does. Blending the weather that
-  a cell gathered its frost in would record every change, but blur the bands.
 - The spec doesn't say how much damper the air has to be for rule 4 to show. Here 100% has side
   branches and 60% has none, once there are four rings, but neighboring settings can look alike.
   Ferns take 80% at -11°C or colder, 90% at -8°C and -5°C, and 100% at -2°C, and damper air than
@@ -30,6 +26,8 @@
 5. Resizing the window never loses my crystal.
 6. Left alone, a speck fills the window in a few minutes, in any weather.
 7. Saving gives me the whole flake, and never overwrites a file.
+8. Any weather that I change to, and hold for three seconds of growing, leaves a band on all six
+   arms. Hurried or not, a cell freezes by the same growth rule.
 
 ## Other rules
 - A flake stops growing when it reaches the edge of its window. If the window grows, so does it.
@@ -40,6 +38,10 @@
 - Starting again asks no question. It keeps the weather, the speed and the vapor view, and ends a
   pause.
 - The weather can be nudged during a pause.
+- If nothing has frozen a second and a half after a change of weather, the flake skips ahead to its
+  next ice, and then goes on at its usual pace. One that's paused or has no room does that as soon
+  as it can grow. An arrow at the end of its scale is no change, and a new speck doesn't hurry.
+- A brief band can be as little as one cell on each arm, or lie on the side branches alone.
 - A saved flake is plain ASCII at full size, with no colors or vapor, under the first free number.
   If a save fails, the status line says why for four seconds, and the flake carries on.
 - On a terminal with only 16 colors, the ice and the vapor are drawn on plain black, with no

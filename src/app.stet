@@ -15,9 +15,17 @@ const early_rings = 3
 
 const fast_speed = 8
 
+// How far the current weather has got toward leaving a band of ice.
+pub type Band =
+  | pending  // the weather is new, and the watcher may only be passing through it
+  | overdue  // it has been held, and nothing has frozen in it yet
+  | formed
+
 pub type App {
   pub readonly crystal: Crystal,
   pub readonly weather: Weather = Weather {},
+  pub readonly change_count: Size = 0,  // of the weather
+  pub readonly band: Band = :formed,
   pub is_paused: Bool = false,
   pub is_fast: Bool = false,
   pub shows_vapor: Bool = false,
@@ -50,9 +58,16 @@ pub fn App.tick(edit self, room: Size) {
   if @crystal.reach >= room { return }
   @work += room * @speed()
   while @work >= work_per_step and @crystal.reach < room {
-    @crystal.step(@weather)
+    @step()
     @work -= work_per_step
   }
+
+  // To hurry is just to take more of the same steps, as far as the first ice.
+  while @band is :overdue { @step() }
+}
+
+fn App.step(edit self) {
+  if @crystal.step(@weather) { @band = :formed }
 }
 
 fn App.speed(self) -> Size {
@@ -62,7 +77,16 @@ fn App.speed(self) -> Size {
 pub fn App.nudge(edit self, nudge: Nudge) {
   claim identical(@crystal, old @crystal)
 
-  @weather = @weather.nudged(nudge)
+  weather = @weather.nudged(nudge)
+  if weather == @weather { return }
+  @weather = weather
+  @change_count += 1
+  @band = :pending
+}
+
+// If the weather has left no band yet, the next tick that can grow the flake will make one.
+pub fn App.hurry_band(edit self) {
+  if @band is :pending { @band = :overdue }
 }
 
 pub fn App.announce(edit self, take notice: Text) {
@@ -77,6 +101,7 @@ pub fn App.start_again(edit self, seed: u64) {
   claim @crystal.reach == 0 and @crystal.at(center) == :ice(@weather)
 
   @crystal = Crystal.new(@weather, seed)
+  @band = :formed
   @is_paused = false
   @work = 0
 }

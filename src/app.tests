@@ -1,3 +1,4 @@
+import ./flakes { cells_of, ice_of }
 import ./sketch
 import ./weather { Humidity, Temperature }
 
@@ -51,4 +52,33 @@ test "a flake stops when it fills its room, and grows on when there's more" {
 
   _ = app.fill(6)
   expect app.crystal.reach == 6
+}
+
+type TicksLeftAlone = Int where 0 <= it <= 600
+
+test "a hurry takes ordinary steps, and ends with the first ice" (
+  ticks: TicksLeftAlone,
+  nudge: Nudge,
+  seed: u64,
+) {
+  var app = App.new(seed)
+  for _ in 0..ticks { app.tick(11) }
+  app.nudge(nudge)
+  var expected = app.crystal
+  ice_count = ice_of(expected).size
+  while ice_of(expected).size == ice_count { _ = expected.step(app.weather) }
+
+  // With so little room, a tick takes one step at most unless it hurries.
+  app.work = 0
+  app.hurry_band()
+  app.tick(app.crystal.reach + 2)
+  expect cells_of(app.crystal) == cells_of(expected)
+
+  var left_alone = App { crystal: expected, weather: app.weather, work: app.work }
+  for _ in 0..50 {
+    app.tick(11)
+    left_alone.tick(11)
+  }
+
+  expect cells_of(app.crystal) == cells_of(left_alone.crystal)
 }

@@ -148,8 +148,8 @@ spec fn Crystal.accounts_for_vapor(self, spot: Spot, after: Cell) -> Bool {
   if @touches_ice(spot) and reaching > 0 { left < reaching } else { left == reaching }
 }
 
-// Lets the vapor spread and freeze for one step.
-pub fn Crystal.step(edit self, weather: Weather) {
+// Lets the vapor spread and freeze for one step. Returns whether any cell froze.
+pub fn Crystal.step(edit self, weather: Weather) -> Bool {
   claim keeps_ice(old self, self)
 
   // New ice has the current weather's tint, and forms only where there was both ice and vapor.
@@ -170,12 +170,26 @@ pub fn Crystal.step(edit self, weather: Weather) {
     if spot.ring < @rings.size { (old self).accounts_for_vapor(spot, @at_spot(spot)) }
   }
 
-  @rings = List.filled_by(@reach + margin, ring => {
+  rings = List.filled_by(@reach + margin, ring => {
     List.filled_by(ring / 2 + 1, side => @next_cell(Spot { ring, side }, weather))
   })
 
+  has_frozen = @lacks_ice_of(rings)
+  @rings = rings
   if @rings[@reach + 1].any(cell => cell is :ice(_)) { @reach += 1 }
   @blow(weather)
+  has_frozen
+}
+
+// Whether these rings have ice somewhere that the crystal doesn't.
+fn Crystal.lacks_ice_of(self, rings: [List<Cell>]) -> Bool {
+  for ring, cells in rings {
+    for side, cell in cells {
+      if cell is :ice(_) and @at_spot(Spot { ring, side }) is not :ice(_) { return true }
+    }
+  }
+
+  false
 }
 
 // Whether the second cell is the same as the first, but for having as much vapor and frost or more.

@@ -155,7 +155,7 @@ test "the open air follows a nudge, give or take a gust" {
   (before, after) = (each(Humidity.all), each(Humidity.all))
   var crystal = Crystal.new(Weather { humidity: before }, 1)
   for step in 0..300 {
-    crystal.step(Weather { humidity: after })
+    _ = crystal.step(Weather { humidity: after })
     share = crystal.open_air / (after.percent * 100)
     expect step < 40 or 75 <= share <= 125
   }

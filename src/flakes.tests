@@ -1,7 +1,7 @@
 // Helpers that grow and measure crystals.
 import extra/tui
-import ./crystal { Crystal }
-import ./hex { Hex }
+import ./crystal { Cell, Crystal }
+import ./hex { Hex, Spot }
 import ./sketch { Stroke }
 import ./weather { Humidity, Temperature, Weather }
 
@@ -9,7 +9,7 @@ import ./weather { Humidity, Temperature, Weather }
 pub fn grow_to(edit crystal: Crystal, reach: Int, weather: Weather) -> Int {
   var steps = 0
   while crystal.reach < reach {
-    crystal.step(weather)
+    _ = crystal.step(weather)
     steps += 1
     expect steps <= 300 * reach
   }
@@ -41,6 +41,16 @@ pub fn ice_of(crystal: Crystal) -> List<Hex> {
   }
 
   ice
+}
+
+// A twelfth of the ice and of the air beside it, where even one more step would show.
+pub fn cells_of(crystal: Crystal) -> List<Cell> {
+  var cells = List<Cell>()
+  for ring in 0..=crystal.reach + 1 {
+    for side in 0..=ring / 2 { cells.push(crystal.at(Spot { ring, side }.hex())) }
+  }
+
+  cells
 }
 
 // The ice's characters in a drawing whose center is at this column and row.

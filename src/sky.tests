@@ -160,7 +160,7 @@ test "the ice of every weather stands out, as a plate or as a line" {
 test "frost, motes and vapor are all brighter than what's behind them" {
   shows_vapor = each(false, true)
   var crystal = grown(6, Weather {}), frame = tui.Frame.new((49, 25))
-  for _ in 0..30 { crystal.step(Weather {}) }
+  for _ in 0..30 { _ = crystal.step(Weather {}) }
   paint(edit frame, Scene { crystal, weather: Weather {}, shows_vapor })
   for glyph in if shows_vapor { ["·", ":"] } else { ["·", "."] } {
     runs = frame.runs().flat_map(row => row.filter(run => run.text.contains(glyph)))
@@ -188,7 +188,7 @@ test "on the screen, a plate has a brighter backing than a line, and thick vapor
 
 test "frost shows around the speck before anything freezes" {
   var crystal = Crystal.new(Weather {}, 1)
-  for _ in 0..30 { crystal.step(Weather {}) }
+  for _ in 0..30 { _ = crystal.step(Weather {}) }
   expect painted(Scene { crystal, weather: Weather {} }, 5, 3).lines() == [" · ·", "· * ·", " · ·"]
 }
 

@@ -15,6 +15,10 @@ const bright = Style { ..faint, color: white.color() }
 
 const notice_time = 4s
 
+// A weather that's held this long is hurried into a band, well inside the three seconds that are
+// promised. This isn't counted in ticks, since a slow terminal or a huge window misses some.
+const time_before_hurry = 1500ms
+
 // Each key's name, and what it does.
 const weather_keys: List<(Text, Text)> = [("↑↓", "humidity"), ("←→", "warmth")]
 
@@ -39,6 +43,10 @@ pub fn show(edit app: App, support: ColorSupport) {
   // Each notice has a timer of its own, even if it has the same words as the last.
   if app.notice is not none and ui.after("notice {app.notice_count}", notice_time) {
     app.notice = none
+  }
+
+  if app.band is :pending and ui.after("weather {app.change_count}", time_before_hurry) {
+    app.hurry_band()
   }
 
   ui.with_size((columns, rows) => {

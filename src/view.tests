@@ -1,6 +1,6 @@
 import io
 import system { FakeDisk, FsError }
-import ./flakes { ice_of, in_ascii, keys_for, looks_sixfold, read_drawing }
+import ./flakes { cells_of, ice_of, in_ascii, keys_for, looks_sixfold, read_drawing }
 import ./hex { Hex }
 import ./sketch
 
@@ -131,6 +131,85 @@ test "a nudge that's undone after three seconds leaves a band on all six arms" {
 
   band = window.ice_in(warmer)
   expect band.size >= 6 and band.all(hex => band.has(hex.turned()))
+}
+
+test "a change during a pause leaves its band afterward, and one passed through leaves none" {
+  var window = Window.new(80, 24)
+  window.skip_to(5)
+  before = ice_of(window.app.crystal)
+  _ = window.press(" {down}{down}")
+  window.wait(10s)
+  expect ice_of(window.app.crystal) == before
+
+  _ = window.press(" ")
+  window.wait(3s)
+  expect window.ice_in(Weather { humidity: :dry }).size >= 6
+  expect window.ice_in(Weather { humidity: :fair }).is_empty()
+}
+
+test "a change to a fully grown flake leaves its band once there's room" {
+  var window = Window.new(80, 24)
+  window.skip_to(11)
+  before = ice_of(window.app.crystal)
+  _ = window.press(right)
+  window.wait(10s)
+  expect ice_of(window.app.crystal) == before
+
+  _ = window.resize(120, 40)
+  window.wait(3s)
+  expect window.ice_in(Weather { temperature: :crisp }).size >= 6
+}
+
+test "with a change every 20 seconds, each leaves a band and the flake takes 90 seconds or more" {
+  var window = Window.new(80, 24)
+  window.app.start_again(each(1, 2))
+  first_change = each(0, 8, 17)
+  var ice_before = 0
+  for second in 0..90 {
+    beat = second - first_change
+    if beat % 20 == 0 {
+      _ = window.press(if beat % 40 == 0 { right } else { left })
+      ice_before = window.ice_in(window.app.weather).size
+    }
+
+    if beat % 20 == 3 {
+      expect window.ice_in(window.app.weather).size >= ice_before + 6
+    }
+
+    window.wait(1s)
+  }
+
+  expect window.app.crystal.reach < 11
+}
+
+test "an arrow at the end of its scale neither hurries the flake nor puts off a band" {
+  var once = Window.new(80, 24), again = Window.new(80, 24)
+  _ = once.press(up)
+  for gap in [1s, 1s, 1s, 4s, 4s] {
+    _ = again.press(up)
+    once.wait(gap)
+    again.wait(gap)
+    expect cells_of(again.app.crystal) == cells_of(once.app.crystal)
+  }
+}
+
+test "settings that are passed through don't hurry the flake" {
+  var window = Window.new(80, 24)
+  for _ in 0..3 {
+    _ = window.press(right)
+    window.wait(1s)
+  }
+
+  expect window.app.crystal.reach == 0
+}
+
+test "a new speck doesn't hurry for a change that came before it" {
+  var window = Window.new(80, 24)
+  _ = window.press(" {right}")
+  window.wait(each(0s, 5s))
+  _ = window.press("n")
+  window.wait(3s)
+  expect window.app.crystal.reach == 0
 }
 
 test "frost shows the tint that the next ice will have" {
