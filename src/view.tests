@@ -282,6 +282,57 @@ test "n grows a different flake each time" {
   expect flakes.size > 1
 }
 
+const asks_to_discard = "Unsaved flake: n again discards it"
+const asks_to_quit = "Unsaved flake: q again quits"
+
+fn paused_at(rings: Size) -> Window {
+  var window = Window.new(80, 24)
+  window.skip_to(rings)
+  _ = window.press(" ")
+  window
+}
+
+test "n asks before it discards an unsaved flake" {
+  var window = paused_at(5)
+  flake = window.flake(80, 24)
+  expect window.press("n").contains(asks_to_discard) and window.flake(80, 24) == flake
+  window.wait(5s)
+  expect window.text().contains("Paused")
+
+  screen = window.press("nvn")
+  expect screen.contains("~ ~ ~") and screen.contains(asks_to_discard)
+  expect window.flake(80, 24) == flake
+  expect window.press("n").contains("Growing") and window.app.crystal.reach == 0
+  _ = window.press("q")
+  expect window.session.has_quit()
+}
+
+test "q asks before it quits, unless a save holds all of the flake" {
+  (save_fails, gains_ice) = (each(false, true), each(false, true))
+  var window = paused_at(5)
+  if save_fails { Fs.free_bytes = 0 }
+  _ = window.press("s")
+  if gains_ice {
+    _ = window.press(" ")
+    window.skip_to(6)
+  }
+
+  if save_fails or gains_ice {
+    expect window.press("q").contains(asks_to_quit) and not window.session.has_quit()
+  }
+
+  _ = window.press("q")
+  expect window.session.has_quit()
+}
+
+test "n and then q asks about quitting" {
+  var window = Window.new(80, 24)
+  window.skip_to(5)
+  flake = window.flake(80, 24)
+  expect window.press("nq").contains(asks_to_quit)
+  expect not window.session.has_quit() and window.flake(80, 24) == flake
+}
+
 test "v reveals the vapor, and then hides it" {
   var window = Window.new(80, 24)
   before = window.text()
