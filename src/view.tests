@@ -532,6 +532,66 @@ test "how each save went is shown in full for four seconds, whatever came before
   }
 }
 
+// The program has no use for x.
+const harmless_keys: List<Text> = [up, down, left, right, " ", "v", "f", "x"]
+const waits: List<Duration> = [100ms, 2s, 3900ms, 4s]
+
+type HarmlessKeyNumber = Int where 0 <= it < 8
+type WaitNumber = Int where 0 <= it < 4
+type FirstRings = Int where 3 <= it <= 5
+type Move = n | q | save(works: Bool) | press(HarmlessKeyNumber) | wait(WaitNumber)
+
+test "an unsaved flake of more than three rings goes only at the same key twice in four seconds" (
+  rings: FirstRings,
+  is_fast: Bool,
+  moves: [Move; 14],
+) {
+  var window = Window.new(40, 20), saved_ice = List<Hex>(), question: Text? = none, age = 0s
+  window.skip_to(rings)
+  window.app.is_fast = is_fast
+  for move in moves {
+    ice = ice_of(window.app.crystal)
+    var goes_ahead = false
+    match move {
+      :n | :q => {
+        words = if move is :n { asks_to_discard } else { asks_to_quit }
+        goes_ahead = window.app.crystal.reach <= 3 or ice == saved_ice or question == words
+        question = if goes_ahead { none } else { words }
+        age = 0s
+        _ = window.press(if move is :n { "n" } else { "q" })
+      }
+      :save(works) => {
+        if works { saved_ice = ice } else { Disk.draft_in_turn.answer_next(:failed(:full)) }
+        question = none
+        _ = window.press("s")
+      }
+      :press(number) => {
+        if harmless_keys[number] != "x" { question = none }
+        _ = window.press(harmless_keys[number])
+      }
+      :wait(number) => {
+        age += waits[number]
+        if age >= 4s { question = none }
+        window.wait(waits[number])
+      }
+    }
+
+    expect window.session.has_quit() == (goes_ahead and move is :q)
+    if window.session.has_quit() { return }
+    if goes_ahead {
+      expect window.app.crystal.reach == 0
+      saved_ice = []
+    } else {
+      expect ice.all(hex => window.app.crystal.is_ice(hex))
+    }
+
+    screen = window.text()
+    for words in [asks_to_discard, asks_to_quit] {
+      expect screen.contains(words) == (question == words)
+    }
+  }
+}
+
 test "every key is listed, in a wide window or a narrow one" {
   var window = Window.new(each(80, 52), 24)
   screen = window.text()
