@@ -15,7 +15,6 @@
   crystal is kept whole, drawn reduced, and waits. It grows again when the window has room.
 - In a small window, should the flake or the list of keys come first? Here the flake does. Under 51
   columns or 11 rows, the end of the list can be cut off, starting with q. The keys still work.
-- Should n and q ask first? Here one press discards a flake that hasn't been saved.
 
 ## Rules that must always hold
 1. My flake has sixfold symmetry, however much I fiddle.
@@ -28,6 +27,7 @@
 7. Saving gives me the whole flake, and never overwrites a file.
 8. Any weather that I change to, and hold for three seconds of growing, leaves a band on all six
    arms. Hurried or not, a cell freezes by the same growth rule.
+9. No single key but Ctrl-C loses an unsaved flake of more than three rings.
 
 ## Other rules
 - A flake stops growing when it reaches the edge of its window. If the window grows, so does it.
@@ -35,8 +35,10 @@
   three rows or fewer shows no flake at all.
 - Humidity has five settings from 60% to 100%, and temperature has seven from -20°C to -2°C. The
   program starts at 90% and -14°C.
-- Starting again asks no question. It keeps the weather, the speed and the vapor view, and ends a
-  pause.
+- Starting again keeps the weather, the speed and the vapor view, and ends a pause.
+- The question that n or q asks lapses after four seconds, paused or not, and doesn't stop the
+  growth. Any other key that the program uses withdraws it and does its usual job. While it stands,
+  it covers any news of a save.
 - The weather can be nudged during a pause.
 - If nothing has frozen a second and a half after a change of weather, the flake skips ahead to its
   next ice, and then goes on at its usual pace. One that's paused or has no room does that as soon

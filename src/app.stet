@@ -15,6 +15,12 @@ const early_rings = 3
 
 const fast_speed = 8
 
+// A flake of this many rings or fewer is soon grown again, so it's discarded without a question.
+const expendable_rings = 3
+
+// The ways that the watcher can give up a flake.
+pub type Discard = start_again | quit
+
 // How far the current weather has got toward leaving a band of ice.
 pub type Band =
   | pending  // the weather is new, and the watcher may only be passing through it
@@ -32,6 +38,9 @@ pub type App {
   pub readonly ticks: Size = 0,  // leaving out those that were paused
   pub notice: Text? = none,      // news for the watcher, which the screen clears after a while
   pub readonly notice_count: Size = 0,
+  pub readonly is_saved: Bool = false,     // whether a save holds all of the crystal's ice
+  pub readonly question: Discard? = none,  // what the watcher is being asked to confirm
+  pub readonly question_count: Size = 0,
   work: Size = 0,
 }
 
@@ -67,7 +76,10 @@ pub fn App.tick(edit self, room: Size) {
 }
 
 fn App.step(edit self) {
-  if @crystal.step(@weather) { @band = :formed }
+  if @crystal.step(@weather) {
+    @band = :formed
+    @is_saved = false
+  }
 }
 
 fn App.speed(self) -> Size {
@@ -94,6 +106,23 @@ pub fn App.announce(edit self, take notice: Text) {
   @notice_count += 1
 }
 
+pub fn App.mark_saved(edit self) { @is_saved = true }
+
+// Returns whether to go ahead. If that would lose unsaved work, the first request only raises a
+// question, and the same request has to come again while that stands.
+pub fn App.request(edit self, discard: Discard) -> Bool {
+  if @crystal.reach <= expendable_rings or @is_saved or @question == discard {
+    @question = none
+    return true
+  }
+
+  @question = discard
+  @question_count += 1
+  false
+}
+
+pub fn App.withdraw_question(edit self) { @question = none }
+
 // Begins a new speck in the same weather.
 pub fn App.start_again(edit self, seed: u64) {
   claim @weather == old @weather and @is_fast == old @is_fast and @shows_vapor == old @shows_vapor
@@ -102,6 +131,7 @@ pub fn App.start_again(edit self, seed: u64) {
 
   @crystal = Crystal.new(@weather, seed)
   @band = :formed
+  @is_saved = false
   @is_paused = false
   @work = 0
 }

@@ -38,7 +38,7 @@ fn strokes_on_terminal() -> Map<(Int, Int), tui.Style> {
   Stdin.after(1s, "f")
   Stdin.after(4s, "\x1b[B")
   Stdin.after(8s, "\x1b[C")
-  Stdin.after(12s, "q")
+  Stdin.after(12s, "qq")
   expect main() == 0
   read_strokes(last_screen(), 39, 11)
 }
@@ -78,7 +78,7 @@ test "with 16 colors, the strokes can be seen after one nudge warmer" {
   run_as_written()
   Env.vars["TERM"] = "xterm"
   Stdin.after(1s, "f\x1b[C")
-  Stdin.after(8s, "q")
+  Stdin.after(8s, "qq")
   expect main() == 0
 
   strokes = read_strokes(last_screen(), 39, 11)
@@ -96,7 +96,7 @@ test "in any weather, every character in every frame differs from its background
   weather = Weather { humidity: each(Humidity.all), temperature: each(Temperature.all) }
   Stdin.after(100ms, keys_for(weather) + "nf")
   Stdin.after(3s, "v")
-  Stdin.after(6s, "q")
+  Stdin.after(6s, "qq")
   expect main() == 0
 
   var terminal = tui.Pane.new(80, 24, 0), seen = Set<Char>()
@@ -127,6 +127,19 @@ test "quitting saves nothing" {
   run_as_written()
   Stdin.after(5s, each("q", "\x03"))
   _ = main()
+  expect Fs.files.is_empty()
+}
+
+test "an unsaved flake outlasts stray keys, but not a second q or one Ctrl-C" {
+  run_as_written()
+  (keys, code) = each(("qq", 0), ("\x03", 130), ("n\x03", 130))
+  start = Clock.monotonic()
+  Stdin.after(1s, "f")
+  Stdin.after(10s, "q")
+  Stdin.after(15s, "q")
+  Stdin.after(16s, "n")
+  Stdin.after(21s, keys)
+  expect main() == code and Clock.monotonic() - start >= 21s
   expect Fs.files.is_empty()
 }
 

@@ -1,9 +1,9 @@
 // What the screen shows, and what each key does.
 import colors { ColorSupport }
 import extra/term_ui as ui
-import extra/tui { Run, Style }
+import extra/tui { Key, Run, Style }
 import ./album
-import ./app { App, tick_period }
+import ./app { App, Discard, tick_period }
 import ./crystal { keeps_ice }
 import ./layout { Layout, panel_columns }
 import ./palette { night, tint, white }
@@ -14,6 +14,7 @@ const faint = Style { color: night.toward(white, 55).color(), background: night.
 const bright = Style { ..faint, color: white.color() }
 
 const notice_time = 4s
+const question_time = 4s
 
 // A weather that's held this long is hurried into a band, well inside the three seconds that are
 // promised. This isn't counted in ticks, since a slow terminal or a huge window misses some.
@@ -37,6 +38,10 @@ pub fn show(edit app: App, support: ColorSupport) {
   // No key, timer or size of window costs the crystal any ice, except the key that starts again.
   claim if App.start_again never called { keeps_ice(old app.crystal, app.crystal) }
   claim before App.start_again(_, _) { ui.is_pressed(:char('n')) returned true }
+
+  if app.question is not none and ui.after("question {app.question_count}", question_time) {
+    app.withdraw_question()
+  }
 
   handle_keys(edit app)
 
@@ -62,23 +67,38 @@ pub fn show(edit app: App, support: ColorSupport) {
 }
 
 fn handle_keys(edit app: App) {
-  if ui.is_pressed(:up) { app.nudge(:damper) }
-  if ui.is_pressed(:down) { app.nudge(:drier) }
-  if ui.is_pressed(:right) { app.nudge(:warmer) }
-  if ui.is_pressed(:left) { app.nudge(:colder) }
-  if ui.is_pressed(:char(' ')) { app.is_paused = not app.is_paused }
-  if ui.is_pressed(:char('v')) { app.shows_vapor = not app.shows_vapor }
-  if ui.is_pressed(:char('f')) { app.is_fast = not app.is_fast }
-  if ui.is_pressed(:char('s')) { app.announce(save(app)) }
-  if ui.is_pressed(:char('n')) { app.start_again(crystal.fresh_seed()) }
-  if ui.is_pressed(:char('q')) { ui.quit() }
+  if take_key(edit app, :up) { app.nudge(:damper) }
+  if take_key(edit app, :down) { app.nudge(:drier) }
+  if take_key(edit app, :right) { app.nudge(:warmer) }
+  if take_key(edit app, :left) { app.nudge(:colder) }
+  if take_key(edit app, :char(' ')) { app.is_paused = not app.is_paused }
+  if take_key(edit app, :char('v')) { app.shows_vapor = not app.shows_vapor }
+  if take_key(edit app, :char('f')) { app.is_fast = not app.is_fast }
+  if take_key(edit app, :char('s')) { save(edit app) }
+  if ui.is_pressed(:char('n')) and app.request(:start_again) {
+    app.start_again(crystal.fresh_seed())
+  }
+
+  if ui.is_pressed(:char('q')) and app.request(:quit) { ui.quit() }
+}
+
+// Whether this key was pressed. If it was, that withdraws any question.
+fn take_key(edit app: App, key: Key) -> Bool {
+  is_pressed = ui.is_pressed(key)
+  if is_pressed { app.withdraw_question() }
+  is_pressed
 }
 
 // Saves the flake, and says how that went. A failure leaves out the file's name, so that its reason
 // fits a narrow window.
-fn save(app: App) -> Text {
-  name = album.save(app.crystal) catch e { return "Not saved: {e.reason}" }
-  "Saved {name}"
+fn save(edit app: App) {
+  name = album.save(app.crystal) catch e {
+    app.announce("Not saved: {e.reason}")
+    return
+  }
+
+  app.mark_saved()
+  app.announce("Saved {name}")
 }
 
 fn scene_of(app: App, support: ColorSupport) -> Scene {
@@ -144,7 +164,13 @@ fn sky_above_footer(scene: Scene) {
 
 fn show_sky(scene: Scene) { ui.canvas((edit frame) => sky.paint(edit frame, scene)) }
 
+table question_about(discard: Discard) -> Str {
+  :start_again => "Unsaved flake: n again discards it"
+  :quit        => "Unsaved flake: q again quits"
+}
+
 fn status(app: App, room: Size) -> Text {
+  if app.question is some(discard) { return question_about(discard) }
   if app.notice is some(notice) { return notice }
   if app.is_paused { return "Paused" }
   if app.crystal.reach > room { return "Shown reduced: enlarge the window" }

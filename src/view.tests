@@ -274,7 +274,7 @@ test "n grows a different flake each time" {
   var window = Window.new(80, 24), flakes = Set<Text>()
   _ = window.press("f")
   for _ in 0..4 {
-    _ = window.press("n")
+    _ = window.press("nn")
     for _ in 0..300 { window.app.tick(11) }
     flakes.add(sketch.text(window.app.crystal))
   }
@@ -331,6 +331,52 @@ test "n and then q asks about quitting" {
   flake = window.flake(80, 24)
   expect window.press("nq").contains(asks_to_quit)
   expect not window.session.has_quit() and window.flake(80, 24) == flake
+}
+
+test "n and q act at once up to three rings, and ask from four" {
+  (rings, key) = (each(3, 4), each("n", "q"))
+  var window = paused_at(rings)
+  expect window.press(key).contains("Unsaved flake") == (rings == 4)
+  expect (window.session.has_quit() or window.app.crystal.reach == 0) == (rings == 3)
+}
+
+test "a save holds the flake until any cell freezes, even one that adds no ring" {
+  var window = Window.new(80, 24)
+  _ = window.press(keys_for(Weather { humidity: :arid, temperature: :mild }))
+  window.skip_to(5)
+  _ = window.press("s")
+  saved = ice_of(window.app.crystal)
+  while ice_of(window.app.crystal) == saved {
+    expect window.app.is_saved
+    window.wait(tick_period)
+  }
+
+  expect window.app.crystal.reach == 5 and window.press("q").contains(asks_to_quit)
+}
+
+test "the flake grows on under a question" {
+  var window = paused_at(5)
+  _ = window.press(" fn")
+  window.wait(3900ms)
+  expect window.text().contains(asks_to_discard) and window.app.crystal.reach > 5
+}
+
+test "a question that's asked afresh has four seconds of its own" {
+  var window = paused_at(5)
+  _ = window.press("n")
+  window.wait(3s)
+  _ = window.press(each("vn", "qn"))
+  window.wait(3900ms)
+  expect window.text().contains(asks_to_discard)
+  window.wait(100ms)
+  expect window.text().contains("Paused")
+}
+
+test "a question lapses even if no frame is drawn meanwhile" {
+  var window = paused_at(5)
+  _ = window.press("n")
+  window.session.advance(5s)
+  expect window.press("n").contains(asks_to_discard) and window.app.crystal.reach == 5
 }
 
 test "v reveals the vapor, and then hides it" {
