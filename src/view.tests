@@ -645,3 +645,19 @@ test "every key is listed, in a wide window or a narrow one" {
     key => screen.contains(key)
   )
 }
+
+test "a small window always lists q, and ? brings the other keys into view" {
+  (columns, rows, rings) = each((40, 20, 8), (80, 8, 3), (30, 8, 2))
+  var window = Window.new(columns, rows), screens: List<Text> = [window.text()]
+  for _ in 0..4 { screens.push(window.press("?")) }
+  expect screens.all(screen => screen.contains("? more") and screen.contains("q quit"))
+  for entry in ["space pause", "v vapor", "f fast", "s save", "n new"] {
+    expect screens.any(screen => screen.contains(entry))
+  }
+
+  _ = window.press("f")
+  window.wait(30s)
+  expect window.text().contains("Fully grown") and window.app.crystal.reach == rings
+  saved = read_drawing(sketch.text(window.app.crystal), 2 * rings, rings)
+  expect window.flake(columns, rows) == saved
+}
