@@ -644,6 +644,8 @@ test "every key is listed, in a wide window or a narrow one" {
   expect ["↑↓", "←→", "space pause", "v vapor", "f fast", "s save", "n new", "q quit"].all(
     key => screen.contains(key)
   )
+
+  expect not screen.contains("? more") and window.press("?") == screen
 }
 
 test "a small window always lists q, and ? brings the other keys into view" {
@@ -660,4 +662,43 @@ test "a small window always lists q, and ? brings the other keys into view" {
   expect window.text().contains("Fully grown") and window.app.crystal.reach == rings
   saved = read_drawing(sketch.text(window.app.crystal), 2 * rings, rings)
   expect window.flake(columns, rows) == saved
+}
+
+// The keys whose entries are on a screen in full. Below the sky, the arrows stand by the weather.
+fn keys_listed(screen: Str) -> List<Text> {
+  var keys = List<Text>()
+  if screen.contains("↑↓ humidity") or screen.contains("↑↓ Humidity 100%") { keys.push("↑↓") }
+  if screen.contains("←→ warmth") or (screen.cut_text("←→ Air").1 else "").contains("-14°C") {
+    keys.push("←→")
+  }
+
+  for entry in ["space pause", "v vapor", "f fast", "s save", "n new", "q quit"] {
+    if screen.contains(entry) { keys.push(entry.cut(' ').0) }
+  }
+
+  keys
+}
+
+test "from 30x8 up, q is always listed, nothing is cut short, and ? goes round all the keys" {
+  set_time_limit(120s)
+  rows = each(8..=13)
+  for columns in 30..=82 {
+    var window = Window.new(columns, rows)
+
+    // This weather has the longest words, and "Paused" leaves no ellipsis on the status line.
+    first = window.press("{up} ")
+    all_fit = keys_listed(first).size == 8
+    expect all_fit == if Layout(columns, rows).has_panels { rows >= 11 } else { columns >= 51 }
+
+    var screen = first, seen = Set<Text>()
+    for _ in 0..8 {
+      expect screen.contains("q quit") and not screen.contains("…")
+      expect screen.contains("? more") != all_fit
+      seen.extend(keys_listed(screen))
+      screen = window.press("?")
+      if screen == first { break }
+    }
+
+    expect screen == first and seen.size == 8
+  }
 }
