@@ -13,8 +13,6 @@
   line says "sparse branches". Weaker gusts would make flakes steadier, but more alike.
 - The spec doesn't say what happens when the window becomes smaller than the crystal. Here the
   crystal is kept whole, drawn reduced, and waits. It grows again when the window has room.
-- In a small window, should the flake or the list of keys come first? Here the flake does. Under 51
-  columns or 11 rows, the end of the list can be cut off, starting with q. The keys still work.
 
 ## Rules that must always hold
 1. My flake has sixfold symmetry, however much I fiddle.
@@ -37,8 +35,10 @@
   program starts at 90% and -14°C.
 - Starting again keeps the weather, the speed and the vapor view, and ends a pause.
 - The question that n or q asks lapses after four seconds, paused or not, and doesn't stop the
-  growth. Any other key that the program uses withdraws it and does its usual job. While it stands,
-  it covers any news of a save.
+  growth. Any other key that the program uses withdraws it and does its usual job, and that includes
+  ? even when all the keys are listed. While it stands, it covers any news of a save.
+- In any window of at least 30 columns by 8 rows, "q quit" is listed and no key's entry is cut
+  short. The list never takes room from the flake. The status line can be cut short.
 - The weather can be nudged during a pause.
 - If nothing has frozen a second and a half after a change of weather, the flake skips ahead to its
   next ice, and then goes on at its usual pace. One that's paused or has no room does that as soon

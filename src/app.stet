@@ -35,6 +35,7 @@ pub type App {
   pub is_paused: Bool = false,
   pub is_fast: Bool = false,
   pub shows_vapor: Bool = false,
+  pub page_turns: Size = 0,      // of the list of keys
   pub readonly ticks: Size = 0,  // leaving out those that were paused
   pub notice: Text? = none,      // news for the watcher, which the screen clears after a while
   pub readonly notice_count: Size = 0,

@@ -5,6 +5,7 @@ import extra/tui { Key, Run, Style }
 import ./album
 import ./app { App, Discard, tick_period }
 import ./crystal { keeps_ice }
+import ./key_list { Entry, other_keys, weather_keys }
 import ./layout { Layout, panel_columns }
 import ./palette { night, tint, white }
 import ./sky { Scene }
@@ -13,24 +14,14 @@ import ./weather { Humidity, Temperature, Weather }
 const faint = Style { color: night.toward(white, 55).color(), background: night.color() }
 const bright = Style { ..faint, color: white.color() }
 
+const panel_padding = 1
+
 const notice_time = 4s
 const question_time = 4s
 
 // A weather that's held this long is hurried into a band, well inside the three seconds that are
 // promised. This isn't counted in ticks, since a slow terminal or a huge window misses some.
 const time_before_hurry = 1500ms
-
-// Each key's name, and what it does.
-const weather_keys: List<(Text, Text)> = [("↑↓", "humidity"), ("←→", "warmth")]
-
-const other_keys: List<(Text, Text)> = [
-  ("space", "pause"),
-  ("v", "vapor"),
-  ("f", "fast"),
-  ("s", "save"),
-  ("n", "new"),
-  ("q", "quit"),
-]
 
 // This runs again after every key or timer, so change the state only inside a handler, such as
 // `if ui.is_pressed(…)` or `if ui.every(…)`.
@@ -60,7 +51,12 @@ pub fn show(edit app: App, support: ColorSupport) {
 
     scene = scene_of(app, support)
     ui.column(height: :fill, style: faint, () => {
-      if layout.has_panels { sky_between_panels(scene) } else { sky_above_footer(scene) }
+      if layout.has_panels {
+        sky_between_panels(scene, rows - 1, app.page_turns)
+      } else {
+        sky_above_footer(scene, columns, app.page_turns)
+      }
+
       ui.label(status(app, layout.room), align: :center)
     })
   })
@@ -75,6 +71,7 @@ fn handle_keys(edit app: App) {
   if take_key(edit app, :char('v')) { app.shows_vapor = not app.shows_vapor }
   if take_key(edit app, :char('f')) { app.is_fast = not app.is_fast }
   if take_key(edit app, :char('s')) { save(edit app) }
+  if take_key(edit app, :char('?')) { app.page_turns += 1 }
   if ui.is_pressed(:char('n')) and app.request(:start_again) {
     app.start_again(crystal.fresh_seed())
   }
@@ -112,8 +109,10 @@ fn scene_of(app: App, support: ColorSupport) -> Scene {
   }
 }
 
-fn sky_between_panels(scene: Scene) {
+fn sky_between_panels(scene: Scene, rows: Int, page_turns: Size) {
   weather = scene.weather
+  key_rows = rows - 2 * panel_padding
+  keys = key_list.page(weather_keys + other_keys, page_turns, page => page.size <= key_rows)
   ui.row(height: :fill, () => {
     side_panel(() => {
       ui.label("Humidity {weather.humidity.percent}%")
@@ -125,7 +124,7 @@ fn sky_between_panels(scene: Scene) {
 
     show_sky(scene)
     side_panel(
-      () => for (key, action) in weather_keys + other_keys {
+      () => for (key, action) in keys {
         ui.styled_text(
           [Run { text: key.pad_start(5), style: bright }, Run { text: " {action}" }],
           wraps: false,
@@ -136,7 +135,11 @@ fn sky_between_panels(scene: Scene) {
 }
 
 fn side_panel(children: fn()) {
-  ui.column(width: :fixed(panel_columns), padding: (1, 1), children: children)
+  ui.column(
+    width: :fixed(panel_columns),
+    padding: (panel_padding, panel_padding),
+    children: children,
+  )
 }
 
 // A scale of settings, each in the tint that it would give to new ice.
@@ -150,17 +153,26 @@ fn gauge(settings: [Weather], current: Weather) {
   )
 }
 
-fn sky_above_footer(scene: Scene) {
+fn sky_above_footer(scene: Scene, columns: Size, page_turns: Size) {
   show_sky(scene)
   weather = scene.weather
   ui.label(
-    "↑↓ Humidity {weather.humidity.percent}%  ←→ Air at {weather.temperature.celsius}°C",
+    weather_row(weather, columns),
     style: Style { color: tint(weather).color() },
     align: :center,
   )
 
-  ui.label(other_keys.map(((key, action)) => "{key} {action}").join("  "), align: :center)
+  keys = key_list.page(other_keys, page_turns, page => key_row(page).char_count() <= columns)
+  ui.label(key_row(keys), align: :center)
 }
+
+// The shorter wording fits in 30 columns.
+fn weather_row(weather: Weather, columns: Size) -> Text {
+  row = "↑↓ Humidity {weather.humidity.percent}%  ←→ Air at {weather.temperature.celsius}°C"
+  if row.char_count() <= columns { row } else { row.replace("Air at", "Air") }
+}
+
+fn key_row(keys: [Entry]) -> Text { keys.map(((key, action)) => "{key} {action}").join("  ") }
 
 fn show_sky(scene: Scene) { ui.canvas((edit frame) => sky.paint(edit frame, scene)) }
 

@@ -422,7 +422,7 @@ test "a fully grown flake is on the screen at full size, and nearly touches its 
 
 type Columns = Int where 0 <= it <= 90
 type Rows = Int where 4 <= it <= 26
-type KeyNumber = Int where 0 <= it < 7
+type KeyNumber = Int where 0 <= it < 8
 type Fiddle = press(KeyNumber) | resize(Columns, Rows) | wait
 
 test "whatever the watcher does, the screen shows a sixfold flake and no ice is lost" (
@@ -433,7 +433,7 @@ test "whatever the watcher does, the screen shows a sixfold flake and no ice is 
   for fiddle in fiddles {
     before = window.app.crystal
     match fiddle {
-      :press(number) => _ = window.press([up, down, left, right, " ", "v", "f"][number])
+      :press(number) => _ = window.press([up, down, left, right, " ", "v", "f", "?"][number])
       :resize(columns, rows) => {
         size = (columns, rows)
         _ = window.resize(columns, rows)
@@ -579,10 +579,10 @@ test "how each save went is shown in full for four seconds, whatever came before
 }
 
 // The program has no use for x.
-const harmless_keys: List<Text> = [up, down, left, right, " ", "v", "f", "x"]
+const harmless_keys: List<Text> = [up, down, left, right, " ", "v", "f", "?", "x"]
 const waits: List<Duration> = [100ms, 2s, 3900ms, 4s]
 
-type HarmlessKeyNumber = Int where 0 <= it < 8
+type HarmlessKeyNumber = Int where 0 <= it < 9
 type WaitNumber = Int where 0 <= it < 4
 type FirstRings = Int where 3 <= it <= 5
 type Move = n | q | save(works: Bool) | press(HarmlessKeyNumber) | wait(WaitNumber)
