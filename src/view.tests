@@ -92,6 +92,12 @@ test "the arrows nudge the weather, as far as the ends of its scales" {
   expect window.app.weather == Weather { humidity: :arid, temperature: :mild }
 }
 
+test "the status line doesn't promise branches at 70% and -20°C" {
+  var window = Window.new(80, 24)
+  screen = window.press(keys_for(Weather { humidity: :dry, temperature: :bitter }))
+  expect screen.contains("Growing thin arms that may branch")
+}
+
 test "the gauges mark the current weather" {
   var window = Window.new(80, 24)
   lines = window.press("{down}{left}").lines()
