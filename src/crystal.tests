@@ -122,6 +122,13 @@ test "damper air makes more branches, at every setting of the weather" {
   }
 }
 
+// The seeds are fixed because the words are only a hint: at 80%, lulls leave a rare flake bare.
+test "where the status line promises branches, eight flakes in a row have them at 80x24" {
+  weather = Weather { humidity: each(Humidity.all), temperature: each(Temperature.all) }
+  if not weather.habit().contains("branches") { return }
+  for seed in 1..=8 { expect side_branch_length(grown(11, weather, u64(seed))) > 0 }
+}
+
 test "a nudge changes the branching of a flake that's already growing" {
   (arid, damp) = (Weather { humidity: :arid }, Weather { humidity: each(:fair, :damp, :saturated) })
   var dampened = grown(8, arid), dried = grown(8, damp)
