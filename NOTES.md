@@ -6,11 +6,6 @@
   behind each neighbor, which tells a branch's tip from a fork, and on which way the center and the
   arms lie. So with the same vapor and one icy neighbor each, the cell ahead of an arm can freeze
   while another never does. A rule with neighbors alone would mean new shapes and a new pace.
-- The spec doesn't say how much damper the air has to be for rule 4 to show. Here 100% has side
-  branches and 60% has none, once there are four rings, but neighboring settings can look alike.
-  Ferns take 80% at -11°C or colder, 90% at -8°C and -5°C, and 100% at -2°C, and damper air than
-  that adds few. At 80x24 and 70%, about one flake in three has no side branches, though the status
-  line says "sparse branches". Weaker gusts would make flakes steadier, but more alike.
 - The spec doesn't say what happens when the window becomes smaller than the crystal. Here the
   crystal is kept whole, drawn reduced, and waits. It grows again when the window has room.
 
@@ -33,6 +28,7 @@
   three rows or fewer shows no flake at all.
 - Humidity has five settings from 60% to 100%, and temperature has seven from -20°C to -2°C. The
   program starts at 90% and -14°C.
+- Neighboring humidities may look alike.
 - Starting again keeps the weather, the speed and the vapor view, and ends a pause.
 - The question that n or q asks lapses after four seconds, paused or not, and doesn't stop the
   growth. Any other key that the program uses withdraws it and does its usual job, and that includes

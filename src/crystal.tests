@@ -115,7 +115,7 @@ test "damper air makes more branches, at every setting of the weather" {
     // The status line's hint is true as well.
     match Weather { humidity, temperature }.habit() {
       "feathery branches" => expect count >= feathery
-      "sparse branches" => expect 6 < count < feathery
+      "thin arms that may branch" => expect 6 < count < feathery
       "thin arms" => expect count == 6
       else => {}
     }

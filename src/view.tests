@@ -87,7 +87,7 @@ test "the arrows nudge the weather, as far as the ends of its scales" {
   expect window.press(right).contains("-11°C")
   expect window.press(up.repeat(9)).contains("Humidity 100%")
   expect window.press(left.repeat(9)).contains("-20°C")
-  expect window.press(down.repeat(9)).contains("Growing thin arms")
+  expect window.press(down.repeat(9)).ends_with("Growing thin arms")
   expect window.press(right.repeat(9)).contains("Growing broad plates")
   expect window.app.weather == Weather { humidity: :arid, temperature: :mild }
 }
@@ -151,6 +151,7 @@ test "a change during a pause leaves its band afterward, and one passed through 
   window.wait(3s)
   expect window.ice_in(Weather { humidity: :dry }).size >= 6
   expect window.ice_in(Weather { humidity: :fair }).is_empty()
+  expect window.text().contains("Growing thin arms that may branch")
 }
 
 test "a change to a fully grown flake leaves its band once there's room" {

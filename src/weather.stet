@@ -49,7 +49,7 @@ pub fn Weather.habit(self) -> Str {
   if filling >= 35 { return "wide petals" }
   match @humidity {
     :arid => "thin arms"
-    :dry => "sparse branches"
+    :dry => "thin arms that may branch"
     :fair | :damp | :saturated => "feathery branches"
   }
 }
