@@ -1,19 +1,11 @@
 # Notes
 
-## Open questions
-- The spec says that freezing follows from the vapor, the icy neighbors and the weather, and also
-  that the physics may be bent. Is this too much bending? Here it also depends on the cell just
-  behind each neighbor, which tells a branch's tip from a fork, and on which way the center and the
-  arms lie. So with the same vapor and one icy neighbor each, the cell ahead of an arm can freeze
-  while another never does. A rule with neighbors alone would mean new shapes and a new pace.
-- The spec doesn't say what happens when the window becomes smaller than the crystal. Here the
-  crystal is kept whole, drawn reduced, and waits. It grows again when the window has room.
-
 ## Rules that must always hold
 1. My flake has sixfold symmetry, however much I fiddle.
 2. Ice never melts or changes color: it keeps the tint of the weather that it froze in.
 3. A cell freezes only beside ice, and by the vapor that reaches it, its icy neighbors and the
-   weather.
+   weather. That may also depend on the ice behind a neighbor, and on where the center and the arms
+   lie, which is bending the physics.
 4. Damp air makes visibly more branches than dry air.
 5. Resizing the window never loses my crystal.
 6. Left alone, a speck fills the window in a few minutes, in any weather.
@@ -24,6 +16,7 @@
 
 ## Other rules
 - A flake stops growing when it reaches the edge of its window. If the window grows, so does it.
+- A crystal that's larger than its window is kept whole, is drawn reduced, and waits.
 - A window with room for only a few rings fills sooner, in as little as half a minute. One with
   three rows or fewer shows no flake at all.
 - Humidity has five settings from 60% to 100%, and temperature has seven from -20°C to -2°C. The
