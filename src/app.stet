@@ -1,6 +1,6 @@
 // The program's state, and what time and the watcher can do to it. This module knows nothing about
 // the screen, apart from how much room it's told that there is.
-import ./crystal { Crystal, keeps_ice, new_ice_records }
+import ./crystal { Crystal, gains_ice, keeps_ice, new_ice_records }
 import ./hex { Hex, center }
 import ./weather { Nudge, Weather }
 
@@ -62,18 +62,34 @@ pub fn App.tick(edit self, room: Size) {
   claim if old @crystal.reach >= room { identical(@crystal, old @crystal) }
   claim @weather == old @weather and new_ice_records(old @crystal, @crystal, @weather)
 
+  // An overdue band forms as soon as the flake can grow, and it takes new ice to form one.
+  claim if old @band is :overdue and not old @is_paused and old @crystal.reach < room {
+    gains_ice(old @crystal, @crystal)
+  }
+
+  claim @band == if gains_ice(old @crystal, @crystal) { :formed } else { old @band }
+
+  // A save holds the flake exactly until it gains ice.
+  claim @is_saved == (old @is_saved and not gains_ice(old @crystal, @crystal))
+
   if @is_paused { return }
   @ticks += 1
 
   if @crystal.reach >= room { return }
   @work += room * @speed()
   while @work >= work_per_step and @crystal.reach < room {
+    invariant if @band is :overdue { @crystal.reach < room }
+
     @step()
     @work -= work_per_step
   }
 
   // To hurry is just to take more of the same steps, as far as the first ice.
-  while @band is :overdue { @step() }
+  while @band is :overdue {
+    invariant if @band is :overdue { @crystal.reach < room }
+
+    @step()
+  }
 }
 
 fn App.step(edit self) {
@@ -89,6 +105,9 @@ fn App.speed(self) -> Size {
 
 pub fn App.nudge(edit self, nudge: Nudge) {
   claim identical(@crystal, old @crystal)
+
+  // Every change is owed a band, and a nudge that changes nothing starts no hurry.
+  claim if @weather == old @weather { identical(self, old self) } else { @band is :pending }
 
   weather = @weather.nudged(nudge)
   if weather == @weather { return }
@@ -112,6 +131,9 @@ pub fn App.mark_saved(edit self) { @is_saved = true }
 // Returns whether to go ahead. If that would lose unsaved work, the first request only raises a
 // question, and the same request has to come again while that stands.
 pub fn App.request(edit self, discard: Discard) -> Bool {
+  claim result == (@crystal.reach <= 3 or @is_saved or old @question == discard)
+  claim if result { @question is none } else { @question == discard }
+
   if @crystal.reach <= expendable_rings or @is_saved or @question == discard {
     @question = none
     return true
@@ -128,6 +150,7 @@ pub fn App.withdraw_question(edit self) { @question = none }
 pub fn App.start_again(edit self, seed: u64) {
   claim @weather == old @weather and @is_fast == old @is_fast and @shows_vapor == old @shows_vapor
   claim not @is_paused
+  claim not @is_saved and @band is :formed
   claim @crystal.reach == 0 and @crystal.at(center) == :ice(@weather)
 
   @crystal = Crystal.new(@weather, seed)

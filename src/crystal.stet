@@ -101,6 +101,13 @@ pub spec fn new_ice_records(earlier: Crystal, later: Crystal, weather: Weather) 
   }
 }
 
+// Whether the later crystal has ice where the earlier one had none.
+pub spec fn gains_ice(earlier: Crystal, later: Crystal) -> Bool {
+  any spot: Spot {
+    later.at_spot(spot) is :ice(_) and earlier.at_spot(spot) is not :ice(_)
+  }
+}
+
 // Whether a cell touches ice, and has vapor in it or beside it.
 spec fn Crystal.could_freeze(self, spot: Spot) -> Bool {
   neighbors = spot.hex().neighbors()
@@ -151,6 +158,8 @@ spec fn Crystal.accounts_for_vapor(self, spot: Spot, after: Cell) -> Bool {
 // Lets the vapor spread and freeze for one step. Returns whether any cell froze.
 pub fn Crystal.step(edit self, weather: Weather) -> Bool {
   claim keeps_ice(old self, self)
+  claim result == gains_ice(old self, self)
+  claim result or @reach == old @reach
 
   // New ice has the current weather's tint, and forms only where there was both ice and vapor.
   claim every spot: Spot {

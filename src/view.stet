@@ -4,7 +4,7 @@ import extra/term_ui as ui
 import extra/tui { Key, Run, Style }
 import ./album
 import ./app { App, Discard, tick_period }
-import ./crystal { keeps_ice }
+import ./crystal { gains_ice, keeps_ice }
 import ./key_list { Entry, other_keys, weather_keys }
 import ./layout { Layout, panel_columns }
 import ./palette { night, tint, white }
@@ -29,6 +29,22 @@ pub fn show(edit app: App, support: ColorSupport) {
   // No key, timer or size of window costs the crystal any ice, except the key that starts again.
   claim if App.start_again never called { keeps_ice(old app.crystal, app.crystal) }
   claim before App.start_again(_, _) { ui.is_pressed(:char('n')) returned true }
+
+  // No single key loses an unsaved flake of more than three rings.
+  spec can_be_spared = (old app).crystal.reach <= 3 or (old app).is_saved
+  claim before App.start_again(_, _) {
+    can_be_spared or App.mark_saved called or old app.question == :start_again
+  }
+
+  claim before ui.quit {
+    can_be_spared or App.mark_saved called or App.start_again called or old app.question == :quit
+  }
+
+  // Only a save that worked makes a flake count as saved, and only until it gains ice.
+  claim before App.mark_saved(marked) { album.save(marked.crystal) returned _ }
+  claim if app.is_saved and App.mark_saved never called {
+    old app.is_saved and not gains_ice(old app.crystal, app.crystal)
+  }
 
   if app.question is not none and ui.after("question {app.question_count}", question_time) {
     app.withdraw_question()
