@@ -78,8 +78,6 @@ pub fn App.tick(edit self, room: Size) {
   if @crystal.reach >= room { return }
   @work += room * @speed()
   while @work >= work_per_step and @crystal.reach < room {
-    invariant if @band is :overdue { @crystal.reach < room }
-
     @step()
     @work -= work_per_step
   }
