@@ -13,6 +13,10 @@
 8. Any weather that I change to, and hold for three seconds of growing, leaves a band on all six
    arms. Hurried or not, a cell freezes by the same growth rule.
 9. No single key but Ctrl-C loses an unsaved flake of more than three rings.
+10. A flake that I save and open again is the same flake: every cell, in the tint that it froze in.
+11. Looking through the album never changes my own flake, or any file.
+12. Whatever a file holds, any flake that I'm shown is sixfold.
+13. No file crashes or hangs the program.
 
 ## Other rules
 - A flake stops growing when it reaches the edge of its window. If the window grows, so does it.
@@ -23,9 +27,11 @@
   program starts at 90% and -14°C.
 - Neighboring humidities may look alike.
 - Starting again keeps the weather, the speed and the vapor view, and ends a pause.
-- The question that n or q asks lapses after four seconds, paused or not, and doesn't stop the
-  growth. Any other key that the program uses withdraws it and does its usual job, and that includes
-  ? even when all the keys are listed. While it stands, it covers any news of a save.
+- The question that n, q or Enter asks lapses after four seconds, paused or not, and doesn't stop
+  the growth. Any other key that the program uses withdraws it and does its usual job, and that
+  includes ? even when all the keys are listed, and an arrow at the album's end. A key that does
+  nothing in the album leaves it standing, as Enter does on a refused file. While it stands, it
+  covers any news of a save.
 - In any window of at least 30 columns by 8 rows, "q quit" is listed and no key's entry is cut
   short. The list never takes room from the flake. The status line can be cut short.
 - The weather can be nudged during a pause.
@@ -33,8 +39,18 @@
   next ice, and then goes on at its usual pace. One that's paused or has no room does that as soon
   as it can grow. An arrow at the end of its scale is no change, and a new speck doesn't hurry.
 - A brief band can be as little as one cell on each arm, or lie on the side branches alone.
-- A saved flake is plain ASCII at full size, with no colors or vapor, under the first free number.
-  If a save fails, the status line says why for four seconds, and the flake carries on.
+- A saved flake is plain ASCII at full size, under the first free number. It has the drawing, the
+  current weather and each cell's weather, but no frost or vapor. If a save fails, the status line
+  says why for four seconds, and the flake carries on.
+- A file opens only if it's byte for byte what s writes, or used to write, for some flake that's in
+  one piece and has ice at its center. So other line endings, a space at a line's end or a legend
+  out of order get it refused.
+- The album's names are listed when a is pressed, and a file is read each time that it's turned to.
+  Enter opens the flake that's shown, even if its file has changed since.
+- The N of snowflake-N.txt is any run of digits, and goes by its value, so 007 comes before 10.
+- If the folder can't be listed, the status line says why for four seconds.
+- The album shows no vapor, and its status line covers any news of a save. Opening a flake drops
+  that news.
 - On a terminal with only 16 colors, the ice and the vapor are drawn on plain black, with no
   shading. One nudge always changes the tint, but two in a row can bring the same one back.
 - Quitting saves nothing.
