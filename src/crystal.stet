@@ -5,7 +5,7 @@ import ./growth {
   Site, Vapor, frost_gain, frost_to_freeze, more_vapor_never_slows_growth, one_percent,
 }
 import ./hex { Hex, Spot }
-import ./weather { Weather }
+import ./weather { Weather, all_weathers }
 
 // The vapor is followed for this many rings, counting from the outermost ice. Open air lies beyond.
 const margin = 7
@@ -64,6 +64,19 @@ pub fn Crystal.is_ice(self, hex: Hex) -> Bool { @at(hex) is :ice(_) }
 
 fn Crystal.at_spot(self, spot: Spot) -> Cell {
   if spot.ring < @rings.size { @rings[spot.ring][spot.side] } else { :air(@open_air, 0) }
+}
+
+// The weathers that have ice, in order of the innermost ring that each has some in. On a tie the
+// drier comes first, and then the colder.
+pub fn Crystal.weathers(self) -> List<Weather> {
+  var weathers = List<Weather>()
+  for cells in @rings {
+    for weather in all_weathers {
+      if cells.has(:ice(weather)) { weathers.push_unique(weather) }
+    }
+  }
+
+  weathers
 }
 
 pub proof fn is_sixfold(crystal: Crystal, hex: Hex) {

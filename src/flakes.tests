@@ -3,7 +3,13 @@ import extra/tui
 import ./crystal { Cell, Crystal }
 import ./hex { Hex, Spot }
 import ./sketch { Stroke }
-import ./weather { Humidity, Temperature, Weather }
+import ./weather { Humidity, Temperature, Weather, all_weathers }
+
+// A speck at 90% and -14°C with one ring at -11°C, as it used to be saved and as it is now.
+pub const example_drawing = " \\ /\n--*--\n / \\\n"
+
+pub const example_save: Text =
+  "{example_drawing}\nWeather 90% -11C\na 90% -14C\nb 90% -11C\n\n b b\nb a b\n b b\n"
 
 // Grows the crystal until it reaches this ring, and returns the steps that it took.
 pub fn grow_to(edit crystal: Crystal, reach: Int, weather: Weather) -> Int {
@@ -86,6 +92,18 @@ pub fn grown_through(spells: [Weather; 4], seed: u64) -> Crystal {
   for at, weather in spells { _ = grow_to(edit crystal, 3 * at + 3, weather) }
   crystal
 }
+
+// A flake whose weather changed each time that anything froze, so that a ring has several tints.
+pub fn grown_restlessly(spells: [Weather], seed: u64) -> Crystal {
+  var crystal = Crystal.new(spells[0], seed)
+  for weather in spells[1..] {
+    while not crystal.step(weather) {}
+  }
+
+  crystal
+}
+
+pub fn grown_in_every_weather() -> Crystal { grown_restlessly(all_weathers.reversed(), 1) }
 
 // A screen's text, with its strokes written as they are in a saved flake.
 pub fn in_ascii(screen: Str) -> Text {

@@ -41,7 +41,7 @@ pub fn show(edit app: App, support: ColorSupport) {
   }
 
   // Only a save that worked makes a flake count as saved, and only until it gains ice.
-  claim before App.mark_saved(marked) { album.save(marked.crystal) returned _ }
+  claim before App.mark_saved(marked) { album.save(marked.crystal, marked.weather) returned _ }
   claim if app.is_saved and App.mark_saved never called {
     old app.is_saved and not gains_ice(old app.crystal, app.crystal)
   }
@@ -105,7 +105,7 @@ fn take_key(edit app: App, key: Key) -> Bool {
 // Saves the flake, and says how that went. A failure leaves out the file's name, so that its reason
 // fits a narrow window.
 fn save(edit app: App) {
-  name = album.save(app.crystal) catch e {
+  name = album.save(app.crystal, app.weather) catch e {
     app.announce("Not saved: {e.reason}")
     return
   }

@@ -1,6 +1,6 @@
 import io
 import system { FakeDisk, FsError }
-import ./flakes { cells_of, ice_of, in_ascii, keys_for, looks_sixfold, read_drawing }
+import ./flakes { cells_of, example_save, ice_of, in_ascii, keys_for, looks_sixfold, read_drawing }
 import ./hex { Hex }
 import ./sketch
 
@@ -526,9 +526,18 @@ test "s saves the whole flake, even from a small window, and says so for a while
 
   _ = window.resize(40, 8)
   expect window.press("s").contains("Saved snowflake-1.txt")
-  expect read_drawing(io.read_text("snowflake-1.txt"), 2 * reach, reach) == on_screen
+  (drawing, _) = io.read_text("snowflake-1.txt").cut_text("\n\n")
+  expect read_drawing(drawing, 2 * reach, reach) == on_screen
   window.wait(5s)
   expect not window.text().contains("Saved")
+}
+
+test "s saves the weather and the bands too" {
+  var window = Window.new(80, 24)
+  _ = window.press(right)
+  while window.app.crystal.reach == 0 { window.wait(tick_period) }
+  _ = window.press(" s")
+  expect io.read_text("snowflake-1.txt") == example_save
 }
 
 test "a save that fails says why, and the flake grows on" {

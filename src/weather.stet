@@ -24,6 +24,11 @@ pub table Temperature | celsius: Int | filling: Int {
 
 pub data Weather { humidity: Humidity = :damp, temperature: Temperature = :cold }
 
+// Every kind of weather. The drier come first, and among those the colder.
+pub const all_weathers: List<Weather> = Humidity.all.flat_map(
+  humidity => Temperature.all.map(temperature => Weather { humidity, temperature })
+)
+
 pub type Nudge = damper | drier | warmer | colder
 
 // The weather one setting further on. At the end of a scale, it stays as it is.
