@@ -4,7 +4,7 @@ import random
 import ./growth {
   Site, Vapor, frost_gain, frost_to_freeze, more_vapor_never_slows_growth, one_percent,
 }
-import ./hex { Hex, Spot }
+import ./hex { Hex, Spot, center }
 import ./weather { Weather, all_weathers }
 
 // The vapor is followed for this many rings, counting from the outermost ice. Open air lies beyond.
@@ -56,6 +56,37 @@ pub fn Crystal.new(weather: Weather, seed: u64) -> Crystal {
   )
 
   Crystal { rings, open_air, rng: random.new(seed) }
+}
+
+// A crystal in still air, with ice of these tints at these spots. It's none unless that ice is in
+// one piece, which includes the center.
+pub fn Crystal.from_ice(ice: Map<Spot, Weather>, weather: Weather, seed: u64) -> Crystal? {
+  if not is_one_piece(ice) { return none }
+  reach = try ice.map((spot, _) => spot.ring).max()
+  open_air = weather.humidity.percent * one_percent
+  rings = List.filled_by(reach + margin, ring => {
+    List.filled_by(ring / 2 + 1, side => {
+      if ice.get(Spot { ring, side }) is some(tint) {
+        Cell.ice(tint)
+      } else {
+        Cell.air(open_air, 0)
+      }
+    })
+  })
+
+  Crystal { rings, reach, open_air, rng: random.new(seed) }
+}
+
+// Whether all the ice is joined to the center. If one of a spot's cells is, then they all are.
+fn is_one_piece(ice: Map<Spot, Weather>) -> Bool {
+  var joined = Set<Spot>(), to_visit: List<Spot> = [center.spot()]
+  while to_visit.pop() is some(spot) {
+    if ice.has(spot) and joined.add(spot) {
+      for neighbor in spot.hex().neighbors() { to_visit.push(neighbor.spot()) }
+    }
+  }
+
+  joined.size == ice.size
 }
 
 pub fn Crystal.at(self, hex: Hex) -> Cell { @at_spot(hex.spot()) }

@@ -1,4 +1,4 @@
-import ./flakes { grow_to, grown, ice_of }
+import ./flakes { grow_to, grown, grown_restlessly, ice_of }
 import ./weather { Humidity, Temperature }
 
 // The number of loose ends: icy cells that touch just one other.
@@ -180,5 +180,55 @@ test "it keeps growing through any changes, and its reach is its outermost ice" 
   for at, weather in spells {
     _ = grow_to(edit crystal, 2 * at + 2, weather)
     expect ice_of(crystal).map(hex => hex.ring()).max() == crystal.reach
+  }
+}
+
+test "a crystal that's made from another's ice has the same tints, in still air" (
+  spells: [Weather; 24],
+  weather: Weather,
+  seed: u64,
+) {
+  original = grown_restlessly(spells, seed)
+  var ice = Map<Spot, Weather>()
+  for hex in ice_of(original) {
+    if original.at(hex) is :ice(tint) { ice[hex.spot()] = tint }
+  }
+
+  made = Crystal.from_ice(ice, weather, seed) else panic("a grown flake is in one piece")
+  expect made.reach == original.reach
+  still_air = Cell.air(weather.humidity.percent * 10_000, 0)
+  for q in -30..=30 {
+    for r in -30..=30 {
+      hex = Hex { q, r }
+      expect made.at(hex) == if original.is_ice(hex) { original.at(hex) } else { still_air }
+    }
+  }
+}
+
+// Whether these cells are all joined to the center, going over the whole lattice.
+fn is_joined_to_center(cells: [Hex]) -> Bool {
+  var joined = cells.filter(hex => hex == center)
+  while cells.first_where(
+    hex => not joined.has(hex) and hex.neighbors().any(near => joined.has(near))
+  ) is some(next) {
+    joined.push(next)
+  }
+
+  joined.size > 0 and joined.size == cells.size
+}
+
+test "every sixfold shape of up to four rings is a crystal just if it's joined to the center" {
+  lattice = List.filled_by(81, at => Hex { q: at % 9 - 4, r: at / 9 - 4 })
+  spots = Set.of(lattice.filter(hex => hex.ring() <= 4).map(hex => hex.spot())).keys()
+  for choice in 0..1 << spots.size {
+    var ice = Map<Spot, Weather>()
+    for at, spot in spots {
+      if ((choice >> at) & 1) == 1 { ice[spot] = Weather {} }
+    }
+
+    cells = lattice.filter(hex => ice.has(hex.spot()))
+    made = Crystal.from_ice(ice, Weather {}, 1)
+    expect made.map(crystal => ice_of(crystal))
+      == if is_joined_to_center(cells) { cells } else { none }
   }
 }
