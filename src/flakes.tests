@@ -49,6 +49,11 @@ pub fn ice_of(crystal: Crystal) -> List<Hex> {
   ice
 }
 
+// Every icy cell, with the weather that it froze in.
+pub fn tints_of(crystal: Crystal) -> List<(Hex, Cell)> {
+  ice_of(crystal).map(hex => (hex, crystal.at(hex)))
+}
+
 // A twelfth of the ice and of the air beside it, where even one more step would show.
 pub fn cells_of(crystal: Crystal) -> List<Cell> {
   var cells = List<Cell>()

@@ -1,4 +1,7 @@
-import ./flakes { example_save, grow_to, grown_in_every_weather, grown_restlessly, ice_of }
+import ./flakes {
+  example_drawing, example_save, grow_to, grown_in_every_weather, grown_restlessly, grown_through,
+  ice_of, looks_sixfold, read_drawing, tints_of,
+}
 import ./hex { Hex }
 
 test "a flake of one ring is saved as the eleven lines of the example" {
@@ -53,4 +56,120 @@ test "all 35 weathers get a letter, as far as I" {
   crystal = grown_in_every_weather()
   check_legend_and_map(crystal)
   expect text(crystal, Weather {}).lines().any(line => line.starts_with("I ") and line.has('%'))
+}
+
+fn check_round_trip(crystal: Crystal, weather: Weather) {
+  saved = parse(text(crystal, weather), 1) else panic("its own save was refused")
+  expect tints_of(saved.crystal) == tints_of(crystal)
+  expect saved.crystal.reach == crystal.reach and saved.weather == weather
+}
+
+test "a flake reads back as it was saved, whatever weather it grew through" (
+  bands: [Weather; 4],
+  spells: [Weather; 24],
+  weather: Weather,
+  seed: u64,
+) {
+  check_round_trip(grown_through(bands, seed), weather)
+  check_round_trip(grown_restlessly(spells, seed), weather)
+}
+
+test "a speck reads back, and so does a flake with all 35 tints, in any weather" {
+  for crystal in [Crystal.new(Weather { humidity: :arid }, 1), grown_in_every_weather()] {
+    for weather in all_weathers { check_round_trip(crystal, weather) }
+  }
+}
+
+test "an older save has 90% and -14°C for its weather and all its ice" (
+  bands: [Weather; 4],
+  seed: u64,
+) {
+  crystal = grown_through(bands, seed)
+  saved = parse(sketch.text(crystal), 1) else panic("it was refused")
+  expect ice_of(saved.crystal) == ice_of(crystal)
+  expect weather_text(saved.weather) == "90% -14C"
+  expect ice_of(crystal).all(hex => words_for(saved.crystal, hex) == "90% -14C")
+}
+
+test "a file in neither form, or at odds with itself, is refused" {
+  damaged = each(
+    "",
+    "\n",
+    "\n\n\n\n",
+    example_save.replace("\n\n b b", "\n\n a b"),
+    example_save.trim_suffix(" b b\n"),
+    example_save.trim_end(),
+    example_save + "\n",
+    example_save.replace("b 90%", "b 95%"),
+    example_save.replace("Weather 90% -11C", "Weather 90% -12C"),
+    example_save.replace("b 90% -11C\n", ""),
+    example_save.replace("b 90% -11C\n", "b 90% -14C\n"),
+    example_save.replace("b 90% -11C\n", "b 90% -11C\nc 60% -2C\n"),
+    example_save.replace("\n", "\r\n"),
+    example_save.replace(example_drawing, "*\n"),
+    example_save.replace("--*--", "--*-"),
+    example_drawing + "\n",
+    example_drawing.replace("--*--", "--*"),
+    example_drawing.replace("*", " "),
+    example_drawing.replace("*", "é"),
+  )
+
+  expect parse(damaged, 1) is none
+}
+
+test "a flake in pieces is refused, in either form" {
+  (drawing, map, is_one_piece) = each(
+    (
+      [`  \ * /`, ` * \ / *`, `----*----`, ` * / \ *`, `  / * \`].join("\n"),
+      ["  a a a", " a a a a", "a a a a a", " a a a a", "  a a a"].join("\n"),
+      true,
+    ),
+    (
+      [`  * * *`, ` *     *`, `*   *   *`, ` *     *`, `  * * *`].join("\n"),
+      ["  a a a", " a     a", "a   a   a", " a     a", "  a a a"].join("\n"),
+      false,
+    ),
+  )
+
+  contents = each("{drawing}\n", "{drawing}\n\nWeather 90% -14C\na 90% -14C\n\n{map}\n")
+  expect (parse(contents, 1) is not none) == is_one_piece
+}
+
+const marks = " \n*-/\\abc019%C"
+
+type MarkNumber = Int where 0 <= it < 14
+type Damage = change(MarkNumber) | insert(MarkNumber) | remove
+
+test "whatever is done to a save, it's refused or it's the sixfold flake that it shows" (
+  spells: [Weather; 3],
+  is_older: Bool,
+  damages: List<(u8, Damage)>,
+) {
+  crystal = grown_restlessly(spells, 1)
+  var bytes = (if is_older { sketch.text(crystal) } else { text(crystal, Weather {}) }).into_bytes()
+  for (place, damage) in damages.first_items(3) {
+    at = place % bytes.size
+    match damage {
+      :change(number) => bytes[at] = marks[number]
+      :insert(number) => bytes.insert(at, marks[number])
+      :remove => _ = bytes.remove(at)
+    }
+  }
+
+  contents = bytes.utf8() else panic("the marks are all ASCII")
+  saved = parse(contents, 1) else return
+  reach = saved.crystal.reach
+  shown = read_drawing(contents.cut_text("\n\n").0, 2 * reach, reach)
+  expect looks_sixfold(shown) and shown.keys() == ice_of(saved.crystal)
+}
+
+test "a map with any one cell in another tint is refused" {
+  crystal = grown_restlessly(all_weathers[..6], 1)
+  good = text(crystal, Weather {})
+  map_size = (good.split_text("\n\n").last() else panic("it has no map")).size
+  for at in good.size - map_size..good.size {
+    if good[at].is_space() { continue }
+    other = if good[at] == 'b' { "c" } else { "b" }
+    expect parse(good[..at] + other + good[at + 1..], 1) is none
+  }
 }
