@@ -1,7 +1,7 @@
-// Saves flakes as text files in the working folder.
+// The flakes that are saved as text files in the working folder.
 import io
 import ./crystal { Crystal }
-import ./save_format
+import ./save_format { SavedFlake }
 import ./weather { Weather }
 
 // Saves the flake under the first of snowflake-1.txt, snowflake-2.txt and so on that's free, and
@@ -19,4 +19,53 @@ pub fn save(crystal: Crystal, weather: Weather) -> Text {
     io.save_new("./{name}", text) catch io.Error { reason: :exists, .. } { continue }
     return name
   }
+}
+
+// A look through the saves, which shows one at a time.
+pub type Album {
+  pub readonly names: List<Text>,  // from the lowest number to the highest
+  pub readonly at: Size,
+  pub readonly flake: SavedFlake?,  // none if the file is refused
+}
+  claim @at < @names.size
+
+// The saves that the folder has now, starting at the highest number, or none if it has none.
+pub fn list() -> Album? {
+  saves = io.list_names(".").filter_map(name => (try rank(name), name))
+  names = saves.sorted().map(((_, name)) => name)
+  flake = load(try names.last())
+  Album { names, at: names.size - 1, flake }
+}
+
+pub fn Album.name(self) -> Str { @names[@at] }
+
+// Moves this many saves toward the higher numbers, unless that's past an end.
+pub fn Album.turn(edit self, step: Int) {
+  at = @at + step
+  if not 0 <= at < @names.size { return }
+  @at = at
+  @flake = load(@names[at])
+}
+
+// What a save is sorted by, or none if this isn't a save's name. Its number may be too long for an
+// Int, so numbers are compared by their count of digits, and then by the digits.
+fn rank(name: Str) -> (Size, Text)? {
+  digits = try (try name.strip_prefix("snowflake-")).strip_suffix(".txt")
+  if digits.is_empty() or not digits.bytes.all(byte => byte.is_digit()) { return none }
+  number = digits[digits.skip(0, "0")..]
+  (number.size, number)
+}
+
+// The flake in this file, or none if it's refused for any reason.
+fn load(name: Str) -> SavedFlake? {
+  contents = read_file(name) catch _ { return none }
+  save_format.parse(try contents.utf8(), crystal.fresh_seed())
+}
+
+fn read_file(name: Str) -> List<u8> {
+  file = io.open("./{name}")
+
+  // To read a named pipe would be to wait for its writer.
+  if file.stat().kind is not :file { fail file.error(:not_file) }
+  file.read_all(save_format.max_bytes)
 }

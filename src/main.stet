@@ -10,8 +10,8 @@ import ./app { App }
 import ./crystal
 import ./view
 
-// The only thing that's ever done to a file is to make a new one, so none is overwritten.
-claim never uses files except [io.save_new]
+// Files are only ever read or newly made, so none is changed or removed.
+claim never uses files except [files.read, io.save_new]
 
 // Grows a snow crystal while you nudge the weather. The keys are listed on the screen.
 data Options is cli.Cli {}
