@@ -26,6 +26,7 @@ pub type Album {
   pub readonly names: List<Text>,  // from the lowest number to the highest
   pub readonly at: Size,
   pub readonly flake: SavedFlake?,  // none if the file is refused
+  pub page_turns: Size = 0,         // of its own list of keys
 }
   claim @at < @names.size
 

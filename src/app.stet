@@ -1,5 +1,6 @@
 // The program's state, and what time and the watcher can do to it. This module knows nothing about
 // the screen, apart from how much room it's told that there is.
+import ./album { Album }
 import ./crystal { Crystal, gains_ice, keeps_ice, new_ice_records }
 import ./hex { Hex, center }
 import ./weather { Nudge, Weather }
@@ -35,6 +36,7 @@ pub type App {
   pub is_paused: Bool = false,
   pub is_fast: Bool = false,
   pub shows_vapor: Bool = false,
+  pub album: Album? = none,      // while it's shown, in place of the crystal
   pub page_turns: Size = 0,      // of the list of keys
   pub readonly ticks: Size = 0,  // leaving out those that were paused
   pub notice: Text? = none,      // news for the watcher, which the screen clears after a while
@@ -56,23 +58,23 @@ pub fn App.tick(edit self, room: Size) {
     if @crystal.is_ice(hex) returns true { hex.ring() <= max(room, old @crystal.reach) }
   }
 
-  claim if old @is_paused { identical(self, old self) }
+  claim if old @is_paused or old @album is not none { identical(self, old self) }
 
   // A flake with no room to grow just waits, with its frost and vapor as they were.
   claim if old @crystal.reach >= room { identical(@crystal, old @crystal) }
   claim @weather == old @weather and new_ice_records(old @crystal, @crystal, @weather)
 
   // An overdue band forms as soon as the flake can grow, and it takes new ice to form one.
-  claim if old @band is :overdue and not old @is_paused and old @crystal.reach < room {
-    gains_ice(old @crystal, @crystal)
-  }
+  spec can_grow =
+    not (old self).is_paused and (old self).album is none and (old self).crystal.reach < room
+  claim if old @band is :overdue and can_grow { gains_ice(old @crystal, @crystal) }
 
   claim @band == if gains_ice(old @crystal, @crystal) { :formed } else { old @band }
 
   // A save holds the flake exactly until it gains ice.
   claim @is_saved == (old @is_saved and not gains_ice(old @crystal, @crystal))
 
-  if @is_paused { return }
+  if @is_paused or @album is not none { return }
   @ticks += 1
 
   if @crystal.reach >= room { return }

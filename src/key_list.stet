@@ -11,7 +11,10 @@ pub const other_keys: List<Entry> = [
   ("f", "fast"),
   ("s", "save"),
   ("n", "new"),
+  ("a", "album"),
 ]
+
+pub const album_keys: List<Entry> = [("←→", "browse"), ("a", "back")]
 
 const more: Entry = ("?", "more")
 const quit: Entry = ("q", "quit")

@@ -2,10 +2,10 @@
 import colors { ColorSupport }
 import extra/term_ui as ui
 import extra/tui { Key, Run, Style }
-import ./album
+import ./album { Album }
 import ./app { App, Discard, tick_period }
 import ./crystal { gains_ice, keeps_ice }
-import ./key_list { Entry, other_keys, weather_keys }
+import ./key_list { Entry, album_keys, other_keys, weather_keys }
 import ./layout { Layout, panel_columns }
 import ./palette { night, tint, white }
 import ./sky { Scene }
@@ -50,7 +50,8 @@ pub fn show(edit app: App, support: ColorSupport) {
     app.withdraw_question()
   }
 
-  handle_keys(edit app)
+  if app.album is none { handle_keys(edit app) } else { handle_album_keys(edit app) }
+  if ui.is_pressed(:char('q')) and app.request(:quit) { ui.quit() }
 
   // Each notice has a timer of its own, even if it has the same words as the last.
   if app.notice is not none and ui.after("notice {app.notice_count}", notice_time) {
@@ -65,12 +66,11 @@ pub fn show(edit app: App, support: ColorSupport) {
     layout = Layout(columns, rows)
     if ui.every("grow", tick_period) { app.tick(layout.room) }
 
-    scene = scene_of(app, support)
     ui.column(height: :fill, style: faint, () => {
-      if layout.has_panels {
-        sky_between_panels(scene, rows - 1, app.page_turns)
+      if app.album is some(shown) {
+        show_album(shown, support, layout, columns, rows - 1)
       } else {
-        sky_above_footer(scene, columns, app.page_turns)
+        show_own_flake(app, support, layout, columns, rows - 1)
       }
 
       ui.label(status(app, layout.room), align: :center)
@@ -87,12 +87,18 @@ fn handle_keys(edit app: App) {
   if take_key(edit app, :char('v')) { app.shows_vapor = not app.shows_vapor }
   if take_key(edit app, :char('f')) { app.is_fast = not app.is_fast }
   if take_key(edit app, :char('s')) { save(edit app) }
+  if take_key(edit app, :char('a')) { enter_album(edit app) }
   if take_key(edit app, :char('?')) { app.page_turns += 1 }
   if ui.is_pressed(:char('n')) and app.request(:start_again) {
     app.start_again(crystal.fresh_seed())
   }
+}
 
-  if ui.is_pressed(:char('q')) and app.request(:quit) { ui.quit() }
+fn handle_album_keys(edit app: App) {
+  if take_key(edit app, :left) and edit app.album is some(shown) { shown.turn(-1) }
+  if take_key(edit app, :right) and edit app.album is some(shown) { shown.turn(1) }
+  if take_key(edit app, :char('?')) and edit app.album is some(shown) { shown.page_turns += 1 }
+  if take_key(edit app, :char('a')) { app.album = none }
 }
 
 // Whether this key was pressed. If it was, that withdraws any question.
@@ -114,40 +120,105 @@ fn save(edit app: App) {
   app.announce("Saved {name}")
 }
 
-fn scene_of(app: App, support: ColorSupport) -> Scene {
-  Scene {
+fn enter_album(edit app: App) {
+  app.album = album.list() catch e {
+    app.announce("No album: {e.reason}")
+    return
+  }
+
+  if app.album is none { app.announce("No saved flakes here") }
+}
+
+// With 16 colors, a shade often rounds to the same color as the ink on it.
+fn shades_paper(support: ColorSupport) -> Bool { support is not :ansi16 }
+
+// Fills the rows above the status line.
+fn show_own_flake(app: App, support: ColorSupport, layout: Layout, columns: Size, rows: Int) {
+  weather = app.weather
+  scene = Scene {
     crystal: app.crystal,
-    weather: app.weather,
+    weather,
     shows_vapor: app.shows_vapor,
-    // With 16 colors, a shade often rounds to the same color as the ink on it.
-    shades_paper: support is not :ansi16,
+    shades_paper: shades_paper(support),
     ticks: app.ticks,
+  }
+
+  if layout.has_panels {
+    ui.row(height: :fill, () => {
+      weather_panel(weather)
+      show_sky(scene)
+      key_panel(weather_keys + other_keys, app.page_turns, rows)
+    })
+  } else {
+    show_sky(scene)
+    ui.label(weather_row(weather, columns), style: in_tint(weather), align: :center)
+    key_footer(other_keys, app.page_turns, columns)
   }
 }
 
-fn sky_between_panels(scene: Scene, rows: Int, page_turns: Size) {
-  weather = scene.weather
-  key_rows = rows - 2 * panel_padding
-  keys = key_list.page(weather_keys + other_keys, page_turns, page => page.size <= key_rows)
-  ui.row(height: :fill, () => {
-    side_panel(() => {
-      ui.label("Humidity {weather.humidity.percent}%")
-      gauge(Humidity.all.map(humidity => Weather { ..weather, humidity }), weather)
-      ui.label("")
-      ui.label("Air at {weather.temperature.celsius}°C")
-      gauge(Temperature.all.map(temperature => Weather { ..weather, temperature }), weather)
+// The sky is where it is for the watcher's own flake, so a flake doesn't move when it's opened.
+fn show_album(shown: Album, support: ColorSupport, layout: Layout, columns: Size, rows: Int) {
+  if layout.has_panels {
+    ui.row(height: :fill, () => {
+      legend_panel(shown.flake.map(flake => flake.crystal.weathers()) else [], rows)
+      show_saved_sky(shown, support)
+      key_panel(album_keys, shown.page_turns, rows)
     })
+  } else {
+    show_saved_sky(shown, support)
+    ui.label("")
+    key_footer(album_keys, shown.page_turns, columns)
+  }
+}
 
-    show_sky(scene)
-    side_panel(
-      () => for (key, action) in keys {
-        ui.styled_text(
-          [Run { text: key.pad_start(5), style: bright }, Run { text: " {action}" }],
-          wraps: false,
-        )
-      }
-    )
+fn show_saved_sky(shown: Album, support: ColorSupport) {
+  if shown.flake is some(flake) {
+    show_sky(Scene {
+      crystal: flake.crystal,
+      weather: flake.weather,
+      shades_paper: shades_paper(support),
+    })
+  } else {
+    ui.spacer()
+  }
+}
+
+fn weather_panel(weather: Weather) {
+  side_panel(() => {
+    ui.label("Humidity {weather.humidity.percent}%")
+    gauge(Humidity.all.map(humidity => Weather { ..weather, humidity }), weather)
+    ui.label("")
+    ui.label("Air at {weather.temperature.celsius}°C")
+    gauge(Temperature.all.map(temperature => Weather { ..weather, temperature }), weather)
   })
+}
+
+// If the weathers don't all fit, the last row counts the rest.
+fn legend_panel(legend: [Weather], rows: Int) {
+  legend_rows = rows - 2 * panel_padding
+  listed = if legend.size <= legend_rows { legend } else { legend[..legend_rows - 1] }
+  side_panel(() => {
+    for weather in listed {
+      ui.label(
+        "{weather.humidity.percent}% {weather.temperature.celsius}°C",
+        style: in_tint(weather),
+      )
+    }
+
+    if listed.size < legend.size { ui.label("+{legend.size - listed.size} more") }
+  })
+}
+
+fn key_panel(keys: List<Entry>, page_turns: Size, rows: Int) {
+  key_rows = rows - 2 * panel_padding
+  side_panel(
+    () => for (key, action) in key_list.page(keys, page_turns, page => page.size <= key_rows) {
+      ui.styled_text(
+        [Run { text: key.pad_start(5), style: bright }, Run { text: " {action}" }],
+        wraps: false,
+      )
+    }
+  )
 }
 
 fn side_panel(children: fn()) {
@@ -163,23 +234,17 @@ fn gauge(settings: [Weather], current: Weather) {
   ui.styled_text(
     settings.map(setting => Run {
       text: if setting == current { "█ " } else { "▂ " },
-      style: Style { color: tint(setting).color() },
+      style: in_tint(setting),
     }),
     wraps: false,
   )
 }
 
-fn sky_above_footer(scene: Scene, columns: Size, page_turns: Size) {
-  show_sky(scene)
-  weather = scene.weather
-  ui.label(
-    weather_row(weather, columns),
-    style: Style { color: tint(weather).color() },
-    align: :center,
-  )
+fn in_tint(weather: Weather) -> Style { Style { color: tint(weather).color() } }
 
-  keys = key_list.page(other_keys, page_turns, page => key_row(page).char_count() <= columns)
-  ui.label(key_row(keys), align: :center)
+fn key_footer(keys: List<Entry>, page_turns: Size, columns: Size) {
+  listed = key_list.page(keys, page_turns, page => key_row(page).char_count() <= columns)
+  ui.label(key_row(listed), align: :center)
 }
 
 // The shorter wording fits in 30 columns.
@@ -199,9 +264,15 @@ table question_about(discard: Discard) -> Str {
 
 fn status(app: App, room: Size) -> Text {
   if app.question is some(discard) { return question_about(discard) }
+  if app.album is some(shown) { return album_status(shown) }
   if app.notice is some(notice) { return notice }
   if app.is_paused { return "Paused" }
   if app.crystal.reach > room { return "Shown reduced: enlarge the window" }
   if app.crystal.reach == room { return "Fully grown: s saves it, and n starts another" }
   "Growing {app.weather.habit()}{if app.is_fast { ", fast" } else { "" }}"
+}
+
+fn album_status(shown: Album) -> Text {
+  if shown.flake is none { return "Can't open {shown.name()}" }
+  "{shown.name()} ({shown.at + 1} of {shown.names.size})"
 }

@@ -1,6 +1,10 @@
 import io
 import system { FakeDisk, FsError }
-import ./flakes { cells_of, example_save, ice_of, in_ascii, keys_for, looks_sixfold, read_drawing }
+import ./flakes {
+  cells_of, example_save, grown_in_every_weather, ice_of, in_ascii, keys_for, looks_sixfold,
+  read_drawing, read_screen, read_strokes,
+}
+import ./save_format
 import ./hex { Hex }
 import ./sketch
 
@@ -52,7 +56,12 @@ fn Window.resize(edit self, columns: Int, rows: Int) -> Text {
 // The ice that's on a screen of this size. The temperature's minus sign isn't ice.
 fn Window.flake(edit self, columns: Size, rows: Size) -> Map<Hex, Char> {
   sky_rows = rows - if Layout(columns, rows).has_panels { 1 } else { 3 }
-  sky = @text().lines().first_items(sky_rows).join("\n").replace("at -", "at  ")
+  sky = @text()
+    .lines()
+    .first_items(sky_rows)
+    .join("\n")
+    .replace("at -", "at  ")
+    .replace("% -", "%  ")
   read_drawing(sky, (columns - 1) / 2, (sky_rows - 1) / 2)
 }
 
@@ -654,13 +663,13 @@ test "an unsaved flake of more than three rings goes only at the same key twice 
   }
 }
 
-test "every key is listed, in a wide window or a narrow one" {
-  var window = Window.new(each(80, 52), 24)
-  screen = window.text()
-  expect ["↑↓", "←→", "space pause", "v vapor", "f fast", "s save", "n new", "q quit"].all(
-    key => screen.contains(key)
-  )
+const paged_entries: List<Text> = ["space pause", "v vapor", "f fast", "s save", "n new", "a album"]
 
+test "every key is listed, in a wide window or a narrow one" {
+  var window = Window.new(each(80, 60), 24)
+  screen = window.text()
+  expect ["↑↓", "←→", "q quit"].all(key => screen.contains(key))
+  expect paged_entries.all(entry => screen.contains(entry))
   expect not screen.contains("? more") and window.press("?") == screen
 }
 
@@ -669,9 +678,7 @@ test "a small window always lists q, and ? brings the other keys into view" {
   var window = Window.new(columns, rows), screens: List<Text> = [window.text()]
   for _ in 0..4 { screens.push(window.press("?")) }
   expect screens.all(screen => screen.contains("? more") and screen.contains("q quit"))
-  for entry in ["space pause", "v vapor", "f fast", "s save", "n new"] {
-    expect screens.any(screen => screen.contains(entry))
-  }
+  for entry in paged_entries { expect screens.any(screen => screen.contains(entry)) }
 
   _ = window.press("f")
   window.wait(30s)
@@ -688,7 +695,7 @@ fn keys_listed(screen: Str) -> List<Text> {
     keys.push("←→")
   }
 
-  for entry in ["space pause", "v vapor", "f fast", "s save", "n new", "q quit"] {
+  for entry in paged_entries + ["q quit"] {
     if screen.contains(entry) { keys.push(entry.cut(' ').0) }
   }
 
@@ -703,8 +710,8 @@ test "from 30x8 up, q is always listed, nothing is cut short, and ? goes round a
 
     // This weather has the longest words, and "Paused" leaves no ellipsis on the status line.
     first = window.press("{up} ")
-    all_fit = keys_listed(first).size == 8
-    expect all_fit == if Layout(columns, rows).has_panels { rows >= 11 } else { columns >= 51 }
+    all_fit = keys_listed(first).size == 9
+    expect all_fit == if Layout(columns, rows).has_panels { rows >= 12 } else { columns >= 60 }
 
     var screen = first, seen = Set<Text>()
     for _ in 0..8 {
@@ -715,6 +722,153 @@ test "from 30x8 up, q is always listed, nothing is cut short, and ? goes round a
       if screen == first { break }
     }
 
-    expect screen == first and seen.size == 8
+    expect screen == first and seen.size == 9
   }
+}
+
+fn Window.status_line(edit self) -> Text { (@text().lines().last() else "").trim() }
+
+// The status line after these keys.
+fn Window.status_after(edit self, keys: Str) -> Text {
+  _ = @press(keys)
+  @status_line()
+}
+
+// The rows of the left panel that have anything in them, each with its color.
+fn Window.left_panel(edit self) -> List<(Text, tui.Color)> {
+  frame = @frame()
+  characters = read_screen(frame, 0, 0)
+  var rows = List<(Text, tui.Color)>()
+  for row, line in frame.text().lines().first_items(frame.rows - 1) {
+    words = line.char_list().first_items(17).map(glyph => "{glyph}").join("")
+    if not words.is_blank() { rows.push((words.trim(), characters[(1, row)].1.color)) }
+  }
+
+  rows
+}
+
+fn put_save(number: Int, contents: Str = example_save) {
+  io.save("./snowflake-{number}.txt", contents)
+}
+
+test "with no saves, a says so for four seconds, and the speck grows on" {
+  var window = Window.new(80, 24)
+  expect window.status_after("a") == "No saved flakes here"
+  window.wait(3900ms)
+  expect window.status_line() == "No saved flakes here"
+  window.wait(1100ms)
+  expect window.status_line().starts_with("Growing") and window.text().contains("--*--")
+}
+
+test "a folder that can't be listed says why" {
+  var window = Window.new(80, 24)
+  Fs.denied = ["."]
+  expect window.status_after("a") == "No album: {FsError.denied}"
+}
+
+test "the album shows a save in its own tints, with its legend in place of the weather" {
+  put_save(1)
+  (cold, crisp) = (tint(Weather {}).color(), tint(Weather { temperature: :crisp }).color())
+  var window = Window.new(80, 24)
+  expect window.status_after("{down}va") == "snowflake-1.txt (1 of 1)"
+  expect window.left_panel() == [("90% -14°C", cold), ("90% -11°C", crisp)]
+
+  strokes = read_strokes(window.frame(), 39, 11)
+  expect strokes.size == 9
+  expect strokes.all((place, style) => style.color == if place == (0, 0) { cold } else { crisp })
+  for (columns, rows) in [(80, 24), (40, 24)] {
+    screen = window.resize(columns, rows)
+    expect screen.contains("--*--")
+    expect ["Humidity", "Air", "80%", "~"].all(words => not screen.contains(words))
+  }
+}
+
+test "a legend that doesn't fit ends by counting the rest" {
+  crystal = grown_in_every_weather()
+  put_save(1, save_format.text(crystal, Weather {}))
+  legend =
+    crystal.weathers().map(weather => "{weather.humidity.percent}% {weather.temperature.celsius}°C")
+
+  (rows, listed) = each((38, 35), (37, 33), (24, 20), (8, 4), (4, 0))
+  var window = Window.new(200, rows)
+  _ = window.press("a")
+  rest: List<Text> = if listed < 35 { ["+{35 - listed} more"] } else { [] }
+  expect window.left_panel().map(((words, _)) => words) == legend[..listed] + rest
+}
+
+test "the arrows browse by number, and each a lists the folder afresh" {
+  for number in [2, 9, 10] { put_save(number) }
+  io.save("notes.txt", "mine")
+  var window = Window.new(80, 24)
+  last = window.press("a")
+  expect window.status_line() == "snowflake-10.txt (3 of 3)" and window.press(right) == last
+  expect window.status_after(left) == "snowflake-9.txt (2 of 3)"
+  expect window.status_after("asa") == "snowflake-10.txt (4 of 4)"
+  expect window.status_after(left.repeat(each(3, 4))) == "snowflake-1.txt (1 of 4)"
+  expect window.flake(80, 24).size == 1
+}
+
+test "other keys do nothing in the album, and a band that was owed still comes" {
+  put_save(1)
+  var window = paused_at(5)
+  flake = cells_of(window.app.crystal)
+  album_screen = window.press("{right}a")
+  expect window.press("nns{up} vf") == album_screen
+  window.wait(30s)
+
+  screen = window.press("a")
+  expect screen.contains("Paused") and screen.contains("Humidity 90%") and screen.contains("-11°C")
+  expect cells_of(window.app.crystal) == flake and Fs.files.size == 1
+
+  _ = window.press(" ")
+  window.wait(3s)
+  expect window.ice_in(Weather { temperature: :crisp }).size >= 6
+}
+
+test "a flake that isn't paused waits while the album is shown, and then grows on" {
+  put_save(1)
+  var window = Window.new(80, 24)
+  window.skip_to(5)
+  flake = cells_of(window.app.crystal)
+  _ = window.press(each("a", "{right}a"))
+  window.wait(30s)
+  expect window.status_after("a").starts_with("Growing") and cells_of(window.app.crystal) == flake
+  window.wait(30s)
+  expect window.app.crystal.reach > 5
+}
+
+test "q in the album asks about my own flake" {
+  put_save(1)
+  var window = paused_at(5)
+  expect window.status_after("aq") == asks_to_quit and not window.session.has_quit()
+  expect window.status_after("n") == asks_to_quit
+  expect window.status_after(right) == "snowflake-1.txt (1 of 1)"
+  _ = window.press("qq")
+  expect window.session.has_quit()
+}
+
+test "a refused file keeps its place, with an empty sky" {
+  put_save(1)
+  match each(0..6) {
+    0 => put_save(2, example_save.replace("\n\n b b", "\n\n a b"))
+    1 => put_save(2, example_save.trim_suffix(" b b\n"))
+    2 => put_save(2, example_save.replace("b 90%", "b 95%"))
+    3 => put_save(2, "")
+    4 => io.make_folders("snowflake-2.txt")
+    else => Fs.files["snowflake-2.txt"] = List.filled_by(5000, _ => u8(Random.below(256)))
+  }
+
+  (columns, rows) = each((80, 24), (40, 24))
+  var window = Window.new(columns, rows)
+  keys_row = window.text().lines().find_last_where(line => line.contains("q quit"))
+  screen = window.press("a")
+  expect window.status_line() == "Can't open snowflake-2.txt"
+  expect window.flake(columns, rows).is_empty() and not screen.contains("°C")
+  expect read_screen(window.frame(), 0, 0).all((_, (_, style)) => style.background == night.color())
+  if columns == 40 {
+    expect screen.lines().find_where(line => line.contains("q quit")) == keys_row
+  }
+
+  expect window.press("\r") == screen
+  expect window.status_after(left) == "snowflake-1.txt (1 of 2)"
 }
