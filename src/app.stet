@@ -3,6 +3,7 @@
 import ./album { Album }
 import ./crystal { Crystal, gains_ice, keeps_ice, new_ice_records }
 import ./hex { Hex, center }
+import ./save_format { SavedFlake }
 import ./weather { Nudge, Weather }
 
 pub const tick_period = 100ms
@@ -20,7 +21,7 @@ const fast_speed = 8
 const expendable_rings = 3
 
 // The ways that the watcher can give up a flake.
-pub type Discard = start_again | quit
+pub type Discard = start_again | open | quit
 
 // How far the current weather has got toward leaving a band of ice.
 pub type Band =
@@ -158,4 +159,16 @@ pub fn App.start_again(edit self, seed: u64) {
   @is_saved = false
   @is_paused = false
   @work = 0
+}
+
+// Leaves the album, with this flake in place of the watcher's own. Its weather isn't owed a band.
+pub fn App.open(edit self, take flake: SavedFlake) {
+  @crystal = take flake.crystal
+  @weather = flake.weather
+  @band = :formed
+  @is_saved = true
+  @is_paused = true
+  @work = 0
+  @album = none
+  @notice = none  // News of a save was about the flake that's gone.
 }

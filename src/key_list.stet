@@ -14,7 +14,7 @@ pub const other_keys: List<Entry> = [
   ("a", "album"),
 ]
 
-pub const album_keys: List<Entry> = [("←→", "browse"), ("a", "back")]
+pub const album_keys: List<Entry> = [("←→", "browse"), ("enter", "open"), ("a", "back")]
 
 const more: Entry = ("?", "more")
 const quit: Entry = ("q", "quit")

@@ -160,6 +160,32 @@ test "a flake outlasts a terminal that shrinks to nothing and comes back" {
   expect before.lines().size >= 9 and io.read_text("snowflake-2.txt") == before
 }
 
+test "a flake that one run saves reaches the next run's terminal in the same tints" {
+  run_as_written()
+  Env.vars["TERM"] = "xterm-256color"
+  Env.vars["COLORTERM"] = "truecolor"
+  Stdin.after(1s, "f")
+  Stdin.after(4s, "\x1b[B")
+  Stdin.after(8s, " s")
+  Stdin.after(9s, "q")
+  expect main() == 0
+  saved = read_strokes(last_screen(), 39, 11)
+  expect arm_bands(saved).size == 2
+
+  Stdout.out.clear()
+  Stdin.after(1s, each("a", "a\r"))
+  Stdin.after(2s, "q")
+  expect main() == 0
+  expect read_strokes(last_screen(), 39, 11) == saved
+}
+
+test "Ctrl-C quits from the album" {
+  run_as_written()
+  Stdin.after(1s, "sa")
+  Stdin.after(2s, "\x03")
+  expect main() == 130 and last_screen().text().contains("snowflake-1.txt (1 of 1)")
+}
+
 test "Ctrl-C isn't a success" {
   run_as_written()
   Stdin.after(1s, "\x03")

@@ -99,6 +99,9 @@ fn handle_album_keys(edit app: App) {
   if take_key(edit app, :right) and edit app.album is some(shown) { shown.turn(1) }
   if take_key(edit app, :char('?')) and edit app.album is some(shown) { shown.page_turns += 1 }
   if take_key(edit app, :char('a')) { app.album = none }
+  if ui.is_pressed(:enter) and app.album?.flake is some(flake) and app.request(:open) {
+    app.open(flake)
+  }
 }
 
 // Whether this key was pressed. If it was, that withdraws any question.
@@ -259,6 +262,7 @@ fn show_sky(scene: Scene) { ui.canvas((edit frame) => sky.paint(edit frame, scen
 
 table question_about(discard: Discard) -> Str {
   :start_again => "Unsaved flake: n again discards it"
+  :open        => "Unsaved flake: Enter again discards it"
   :quit        => "Unsaved flake: q again quits"
 }
 

@@ -1,8 +1,8 @@
 import io
 import system { FakeDisk, FsError }
 import ./flakes {
-  cells_of, example_save, grown_in_every_weather, ice_of, in_ascii, keys_for, looks_sixfold,
-  read_drawing, read_screen, read_strokes,
+  cells_of, example_drawing, example_save, grown, tints_of, grown_in_every_weather, ice_of,
+  in_ascii, keys_for, looks_sixfold, read_drawing, read_screen, read_strokes,
 }
 import ./save_format
 import ./hex { Hex }
@@ -41,6 +41,7 @@ const up = "\x1b[A"
 const down = "\x1b[B"
 const right = "\x1b[C"
 const left = "\x1b[D"
+const enter = "\r"
 
 // Returns the screen after these keys.
 fn Window.press(edit self, keys: Str) -> Text {
@@ -299,6 +300,7 @@ test "n grows a different flake each time" {
 }
 
 const asks_to_discard = "Unsaved flake: n again discards it"
+const asks_to_open = "Unsaved flake: Enter again discards it"
 const asks_to_quit = "Unsaved flake: q again quits"
 
 fn paused_at(rings: Size) -> Window {
@@ -869,6 +871,185 @@ test "a refused file keeps its place, with an empty sky" {
     expect screen.lines().find_where(line => line.contains("q quit")) == keys_row
   }
 
-  expect window.press("\r") == screen
+  expect window.press(enter) == screen
   expect window.status_after(left) == "snowflake-1.txt (1 of 2)"
+}
+
+test "a flake that's saved and opened another day looks the same, saves the same and grows on" {
+  plates = Weather { humidity: :arid, temperature: :mild }
+  ferns = Weather { humidity: :saturated, temperature: :frigid }
+  var first = Window.new(80, 24)
+  for (weather, rings) in [(plates, 3), (ferns, 8), (plates, 11)] {
+    _ = first.press(keys_for(weather))
+    first.skip_to(rings)
+  }
+
+  _ = first.press("s")
+  var second = Window.new(80, 24)
+  screen = second.press("a{enter}")
+  expect screen.contains("Paused")
+    and screen.contains("Humidity 60%")
+    and screen.contains("at -2°C")
+  expect second.flake(80, 24) == first.flake(80, 24)
+  expect read_strokes(second.frame(), 39, 11) == read_strokes(first.frame(), 39, 11)
+
+  _ = second.press("s")
+  expect io.read("snowflake-2.txt") == io.read("snowflake-1.txt")
+
+  _ = second.resize(120, 40)
+  _ = second.press(" f")
+  second.wait(20s)
+  expect second.status_line().starts_with("Fully grown") and second.app.crystal.reach == 19
+  expect tints_of(first.app.crystal).all(((hex, cell)) => second.app.crystal.at(hex) == cell)
+}
+
+test "Enter asks before it discards an unsaved flake, and the opened one counts as saved" {
+  put_save(1)
+  put_save(2, "*\n")
+  var window = paused_at(5)
+  expect window.status_after("aq") == asks_to_quit
+  expect window.status_after(enter) == asks_to_open
+  expect window.status_after("{left}{enter}") == asks_to_open
+  window.wait(4s)
+  expect window.status_line() == "snowflake-1.txt (1 of 2)"
+  expect window.status_after(enter) == asks_to_open and window.app.crystal.reach == 5
+  expect window.status_after(enter) == "Paused" and window.app.crystal.reach == 1
+  _ = window.press("q")
+  expect window.session.has_quit()
+}
+
+test "Enter opens at once over a flake that's small or saved" {
+  put_save(9)
+  (rings, is_saved) = (each(3, 4), each(false, true))
+  var window = paused_at(rings)
+  if is_saved { _ = window.press("s") }
+  expected = if rings == 4 and not is_saved { asks_to_open } else { "Paused" }
+  expect window.status_after("a{enter}") == expected
+}
+
+test "an opened flake counts as saved until it gains ice" {
+  put_save(1, save_format.text(grown(5, Weather {}), Weather {}))
+  gains_ice = each(false, true)
+  var window = Window.new(80, 24)
+  _ = window.press("a{enter} ")
+  window.wait(1s)
+  if gains_ice { window.skip_to(6) }
+  expect window.press("q").contains(asks_to_quit) == gains_ice
+  expect window.session.has_quit() != gains_ice
+}
+
+test "opening keeps the speed and the vapor view" {
+  put_save(1)
+  (is_fast, shows_vapor) = (each(false, true), each(false, true))
+  var window = Window.new(80, 24)
+  if is_fast { _ = window.press("f") }
+  if shows_vapor { _ = window.press("v") }
+  screen = window.press("a{enter} ")
+  expect screen.contains(", fast") == is_fast and screen.contains("~ ~ ~") == shows_vapor
+}
+
+test "opening hurries nothing, even if the flake before was owed a band, but a nudge then does" {
+  put_save(1, save_format.text(grown(5, Weather {}), Weather { temperature: :mild }))
+  var window = Window.new(80, 24)
+  _ = window.press(" {down}")
+  window.wait(each(0s, 5s))
+  _ = window.press("a{enter} ")
+  window.wait(3s)
+  expect ice_of(window.app.crystal) == ice_of(grown(5, Weather {}))
+
+  _ = window.press(left)
+  window.wait(3s)
+  expect window.ice_in(Weather { temperature: :cool }).size >= 6
+}
+
+test "an older save opens, and is saved again in the new form" {
+  put_save(1, example_drawing)
+  var window = Window.new(80, 24)
+  _ = window.press("{down}a{enter}s")
+  expect io.read_text("snowflake-2.txt")
+    == "{example_drawing}\nWeather 90% -14C\na 90% -14C\n\n a a\na a a\n a a\n"
+}
+
+test "a small window shows a large save reduced, pages the album's keys, and opens it whole" {
+  var large = Window.new(200, 56)
+  large.skip_to(12)
+  _ = large.press(right)
+  large.skip_to(27)
+  _ = large.press("s")
+
+  var window = Window.new(30, 8), screens: List<Text> = [window.press("a")]
+  cells = window.flake(30, 8)
+  expect cells.size > 6 and looks_sixfold(cells)
+  for _ in 0..3 { screens.push(window.press("?")) }
+  expect screens.all(screen => screen.contains("q quit"))
+  for entry in ["←→ browse", "enter open", "a back"] {
+    expect screens.any(screen => screen.contains(entry))
+  }
+
+  _ = window.press("{enter}s")
+  expect io.read("snowflake-2.txt") == io.read("snowflake-1.txt")
+}
+
+test "from 30x8 up, the album always lists q, cuts nothing short, and ? goes round its keys" {
+  set_time_limit(120s)
+  put_save(1)
+  rows = each(8..=13)
+  entries: List<Text> = ["←→ browse", "enter open", "a back"]
+  for columns in 30..=60 {
+    var window = Window.new(columns, rows), seen = Set<Text>()
+    for key in ["a", "?", "?"] {
+      screen = window.press(key)
+      expect screen.contains("q quit") and not screen.contains("…")
+      listed = entries.filter(entry => screen.contains(entry))
+      expect screen.contains("? more") == (listed.size < 3)
+      seen.extend(listed)
+    }
+
+    expect seen.size == 3
+  }
+}
+
+type AlbumKeyNumber = Int where 0 <= it < 12
+
+test "whatever is pressed in the album, no file changes, and only Enter twice takes my flake" (
+  is_paused: Bool,
+  presses: [(AlbumKeyNumber, Bool); 12],
+) {
+  put_save(1)
+  put_save(2, "damaged")
+  put_save(3, example_drawing)
+  files = copy Fs.files
+  var window = Window.new(40, 12), number = 3, is_asking = false
+  window.skip_to(4)
+  window.app.is_paused = is_paused
+  flake = cells_of(window.app.crystal)
+  _ = window.press("a")
+  for (key_number, then_waits) in presses {
+    key = [enter, enter, left, left, right, "?", up, down, " ", "n", "s", "f"][key_number]
+    status = window.status_after(key)
+    expect Fs.files == files
+    if key == enter and is_asking {
+      expect status == "Paused" and window.app.crystal.reach == 1
+      return
+    }
+
+    if key == left { number = max(number - 1, 1) }
+    if key == right { number = min(number + 1, 3) }
+    if [left, right, "?"].has(key) { is_asking = false }
+    if key == enter { is_asking = number != 2 }
+    expect if is_asking {
+      status == asks_to_open
+    } else {
+      status.contains("snowflake-{number}.txt")
+    }
+
+    if then_waits {
+      window.wait(4s, frame_time: 1s)
+      is_asking = false
+    }
+  }
+
+  _ = window.press("a")
+  expect cells_of(window.app.crystal) == flake and window.app.weather == Weather {}
+  expect window.app.is_paused == is_paused and not window.app.is_fast and not window.app.is_saved
 }
