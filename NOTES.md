@@ -1,5 +1,14 @@
 # Notes
 
+## Open questions
+- A flake that's drawn by hand can be sixfold and in one piece, and yet have no arms that the vapor
+  reaches, so that in some weathers the growth rule adds nothing to it. Should such a file be
+  refused? Here it opens, since the ticket doesn't list it, and time in which it can't grow doesn't
+  count as growing for rule 8. The band stays owed until something freezes.
+- The ticket gives no largest flake, but a large enough file would hang any reader. Is 1,000 rings
+  enough? Here a larger flake is refused. It would take a window of 4,005 columns by 2,004 rows to
+  grow one, and that's the only way that a save could fail to open again.
+
 ## Rules that must always hold
 1. My flake has sixfold symmetry, however much I fiddle.
 2. Ice never melts or changes color: it keeps the tint of the weather that it froze in.

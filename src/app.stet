@@ -17,6 +17,10 @@ const early_rings = 3
 
 const fast_speed = 8
 
+// A file may hold a shape that was drawn by hand, and that never gains ice in some weather. So one
+// tick hurries an opened flake by at most this many steps, which is about three rings' worth.
+const most_hurried_steps = 300
+
 // A flake of this many rings or fewer is soon grown again, so it's discarded without a question.
 const expendable_rings = 3
 
@@ -42,7 +46,8 @@ pub type App {
   pub readonly ticks: Size = 0,  // leaving out those that were paused
   pub notice: Text? = none,      // news for the watcher, which the screen clears after a while
   pub readonly notice_count: Size = 0,
-  pub readonly is_saved: Bool = false,     // whether a save holds all of the crystal's ice
+  pub readonly is_saved: Bool = false,  // whether a save holds all of the crystal's ice
+  pub readonly is_from_file: Bool = false,
   pub readonly question: Discard? = none,  // what the watcher is being asked to confirm
   pub readonly question_count: Size = 0,
   work: Size = 0,
@@ -68,7 +73,9 @@ pub fn App.tick(edit self, room: Size) {
   // An overdue band forms as soon as the flake can grow, and it takes new ice to form one.
   spec can_grow =
     not (old self).is_paused and (old self).album is none and (old self).crystal.reach < room
-  claim if old @band is :overdue and can_grow { gains_ice(old @crystal, @crystal) }
+  claim if old @band is :overdue and can_grow and not @is_from_file {
+    gains_ice(old @crystal, @crystal)
+  }
 
   claim @band == if gains_ice(old @crystal, @crystal) { :formed } else { old @band }
 
@@ -86,10 +93,12 @@ pub fn App.tick(edit self, room: Size) {
   }
 
   // To hurry is just to take more of the same steps, as far as the first ice.
-  while @band is :overdue {
+  var hurried_steps = 0
+  while @band is :overdue and (hurried_steps < most_hurried_steps or not @is_from_file) {
     invariant if @band is :overdue { @crystal.reach < room }
 
     @step()
+    hurried_steps += 1
   }
 }
 
@@ -151,12 +160,13 @@ pub fn App.withdraw_question(edit self) { @question = none }
 pub fn App.start_again(edit self, seed: u64) {
   claim @weather == old @weather and @is_fast == old @is_fast and @shows_vapor == old @shows_vapor
   claim not @is_paused
-  claim not @is_saved and @band is :formed
+  claim not @is_saved and not @is_from_file and @band is :formed
   claim @crystal.reach == 0 and @crystal.at(center) == :ice(@weather)
 
   @crystal = Crystal.new(@weather, seed)
   @band = :formed
   @is_saved = false
+  @is_from_file = false
   @is_paused = false
   @work = 0
 }
@@ -167,6 +177,7 @@ pub fn App.open(edit self, take flake: SavedFlake) {
   @weather = flake.weather
   @band = :formed
   @is_saved = true
+  @is_from_file = true
   @is_paused = true
   @work = 0
   @album = none

@@ -1,4 +1,5 @@
-import ./flakes { cells_of, ice_of }
+import ./flakes { cells_of, grown_through, ice_of, tints_of }
+import ./hex { Spot }
 import ./sketch
 import ./weather { Humidity, Temperature }
 
@@ -81,4 +82,58 @@ test "a hurry takes ordinary steps, and ends with the first ice" (
   }
 
   expect cells_of(app.crystal) == cells_of(left_alone.crystal)
+}
+
+// The program just after this flake was opened and resumed.
+fn opened(crystal: Crystal, weather: Weather, seed: u64 = 1) -> App {
+  var app = App.new(1)
+  app.open(save_format.parse(save_format.text(crystal, weather), seed) else panic("it was refused"))
+  app.is_paused = false
+  app
+}
+
+test "a grown flake that's opened takes a band at the first tick of a hurry, and fills its room" (
+  spells: [Weather; 4],
+  weather: Weather,
+  nudge: Nudge,
+  seed: u64,
+) {
+  crystal = grown_through(spells, seed)
+  var app = opened(crystal, weather, seed)
+  app.nudge(nudge)
+  app.hurry_band()
+  app.tick(15)
+  expect app.band is :formed and app.is_saved == (app.weather == weather)
+
+  _ = app.fill(15)
+  expect tints_of(crystal).all(((hex, cell)) => app.crystal.at(hex) == cell)
+}
+
+// A plate with a deep, narrow slot where each arm should be, and a hole behind each corner so that
+// it isn't a branch's tip. In dry, bitter air, nothing settles on it.
+fn slotted_plate() -> Crystal {
+  var ice = Map<Spot, Weather>()
+  for ring in 0..=20 {
+    for side in 0..=ring / 2 {
+      is_air = (side == 0 and ring > 2) or (ring, side) == (19, 1)
+      if not is_air { ice[Spot { ring, side }] = Weather {} }
+    }
+  }
+
+  Crystal.from_ice(ice, Weather {}, 1) else panic("it's in one piece")
+}
+
+test "a hurry doesn't hang on a flake that was drawn by hand and can't grow in this weather" {
+  var app = opened(slotted_plate(), Weather { humidity: :arid, temperature: :frigid })
+  app.nudge(:colder)
+  for _ in 0..200 { app.tick(27) }
+  app.hurry_band()
+  for _ in 0..3 { app.tick(27) }
+  expect app.band is :overdue and ice_of(app.crystal) == ice_of(slotted_plate())
+
+  // Milder air still leaves its band.
+  for _ in 0..6 { app.nudge(:warmer) }
+  app.hurry_band()
+  for _ in 0..3 { app.tick(27) }
+  expect app.band is :formed
 }
