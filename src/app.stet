@@ -173,6 +173,10 @@ pub fn App.start_again(edit self, seed: u64) {
 
 // Leaves the album, with this flake in place of the watcher's own. Its weather isn't owed a band.
 pub fn App.open(edit self, take flake: SavedFlake) {
+  claim identical(@crystal, (old flake).crystal) and @weather == (old flake).weather
+  claim @is_paused and @is_saved and @band is :formed and @album is none
+  claim @is_fast == old @is_fast and @shows_vapor == old @shows_vapor
+
   @crystal = take flake.crystal
   @weather = flake.weather
   @band = :formed

@@ -1,7 +1,7 @@
 // The text of a saved flake: its drawing, the current weather, a legend of the weathers that it
 // froze in, and a map with the legend's letter for each icy cell.
 import ./crystal { Crystal }
-import ./hex { Spot }
+import ./hex { Hex, Spot }
 import ./sketch
 import ./weather { Weather, all_weathers }
 
@@ -46,6 +46,14 @@ fn weather_text(weather: Weather) -> Text {
 
 // Which of the legend's entries each character of the map shows, row by row.
 fn tint_map(crystal: Crystal, legend: [Weather]) -> List<List<Size?>> {
+  // Each icy cell is where the drawing has it, and points to the tint that it froze in.
+  claim every hex: Hex {
+    if crystal.at(hex) returns cell and cell is :ice(tint) and legend.has(tint) {
+      result[crystal.reach + hex.r][2 * crystal.reach + sketch.column_of(hex)] is some(at)
+        and legend[at] == tint
+    }
+  }
+
   reach = crystal.reach
   List.filled_by(2 * reach + 1, row => {
     List.filled_by(4 * reach + 1, column => {
@@ -62,8 +70,16 @@ fn tint_map(crystal: Crystal, legend: [Weather]) -> List<List<Size?>> {
 // This reads only a twelfth of the flake, and then checks that saving it would give the same text.
 // That one check refuses a file that's lopsided, cut short or at odds with itself.
 pub fn parse(contents: Str, seed: u64) -> SavedFlake? {
-  (drawing, rest) = contents.cut_text("\n\n")
-  below = rest else return parse_older(drawing, seed)
+  claim if result is some(saved) {
+    if contents.cut_text("\n\n").1 is none {
+      sketch.text(saved.crystal) == contents
+    } else {
+      text(saved.crystal, saved.weather) == contents
+    }
+  }
+
+  (_, rest) = contents.cut_text("\n\n")
+  below = rest else return parse_older(contents, seed)
   (header, map) = below.cut_text("\n\n")
   (weather_line, legend_lines) = header.cut('\n')
   weather = try parse_weather(try weather_line.strip_prefix("Weather "))

@@ -26,9 +26,17 @@ const time_before_hurry = 1500ms
 // This runs again after every key or timer, so change the state only inside a handler, such as
 // `if ui.is_pressed(…)` or `if ui.every(…)`.
 pub fn show(edit app: App, support: ColorSupport) {
-  // No key, timer or size of window costs the crystal any ice, except the key that starts again.
-  claim if App.start_again never called { keeps_ice(old app.crystal, app.crystal) }
+  // No key, timer or size of window costs the crystal any ice, except the keys that replace it.
+  claim if App.start_again never called and App.open never called {
+    keeps_ice(old app.crystal, app.crystal)
+  }
+
   claim before App.start_again(_, _) { ui.is_pressed(:char('n')) returned true }
+  claim before App.open(_, _) { ui.is_pressed(:enter) returned true }
+
+  // Looking through the album saves nothing, and leaves the watcher's own flake as it is.
+  claim if old app.album is not none { album.save never called and App.start_again never called }
+  claim if old app.album is not none and app.album is not none { is_as_left(old app, app) }
 
   // No single key loses an unsaved flake of more than three rings.
   spec can_be_spared = (old app).crystal.reach <= 3 or (old app).is_saved
@@ -36,13 +44,18 @@ pub fn show(edit app: App, support: ColorSupport) {
     can_be_spared or App.mark_saved called or old app.question == :start_again
   }
 
+  claim before App.open(_, _) { can_be_spared or old app.question == :open }
   claim before ui.quit {
-    can_be_spared or App.mark_saved called or App.start_again called or old app.question == :quit
+    can_be_spared
+      or App.mark_saved called
+      or App.start_again called
+      or App.open called
+      or old app.question == :quit
   }
 
-  // Only a save that worked makes a flake count as saved, and only until it gains ice.
+  // A flake counts as saved only if a save of it worked or it was opened, and until it gains ice.
   claim before App.mark_saved(marked) { album.save(marked.crystal, marked.weather) returned _ }
-  claim if app.is_saved and App.mark_saved never called {
+  claim if app.is_saved and App.mark_saved never called and App.open never called {
     old app.is_saved and not gains_ice(old app.crystal, app.crystal)
   }
 
@@ -78,6 +91,16 @@ pub fn show(edit app: App, support: ColorSupport) {
   })
 }
 
+// Whether the watcher's own flake, its weather and its settings are just as they were.
+spec fn is_as_left(earlier: App, later: App) -> Bool {
+  identical(later.crystal, earlier.crystal)
+    and later.weather == earlier.weather
+    and later.is_saved == earlier.is_saved
+    and later.is_paused == earlier.is_paused
+    and later.is_fast == earlier.is_fast
+    and later.shows_vapor == earlier.shows_vapor
+}
+
 fn handle_keys(edit app: App) {
   if take_key(edit app, :up) { app.nudge(:damper) }
   if take_key(edit app, :down) { app.nudge(:drier) }
@@ -95,6 +118,11 @@ fn handle_keys(edit app: App) {
 }
 
 fn handle_album_keys(edit app: App) {
+  claim if App.open never called { is_as_left(old app, app) and app.band == old app.band }
+  claim before App.open(opener, opened) {
+    opener.album?.flake is some(shown) and identical(shown, opened)
+  }
+
   if take_key(edit app, :left) and edit app.album is some(shown) { shown.turn(-1) }
   if take_key(edit app, :right) and edit app.album is some(shown) { shown.turn(1) }
   if take_key(edit app, :char('?')) and edit app.album is some(shown) { shown.page_turns += 1 }
