@@ -48,18 +48,18 @@
   next ice, and then goes on at its usual pace. One that's paused or has no room does that as soon
   as it can grow. An arrow at the end of its scale is no change, and a new speck doesn't hurry.
 - A brief band can be as little as one cell on each arm, or lie on the side branches alone.
-- A saved flake is plain ASCII at full size, under the first free number. It has the drawing, the
-  current weather and each cell's weather, but no frost or vapor. If a save fails, the status line
-  says why for four seconds, and the flake carries on.
+- A save takes the first free number. If it fails, the status line says why for four seconds, and
+  the flake carries on.
 - A file opens only if it's byte for byte what s writes, or used to write, for some flake that's in
   one piece and has ice at its center. So other line endings, a space at a line's end or a legend
   out of order get it refused.
 - The album's names are listed when a is pressed, and a file is read each time that it's turned to.
   Enter opens the flake that's shown, even if its file has changed since.
 - The N of snowflake-N.txt is any run of digits, and goes by its value, so 007 comes before 10.
-- If the folder can't be listed, the status line says why for four seconds.
-- The album shows no vapor, and its status line covers any news of a save. Opening a flake drops
-  that news.
+- If the folder has no saves, or can't be listed, the status line says so for four seconds.
+- A link that leads out of the working folder is refused, as a file that can't be read.
+- The album never shows the vapor view, and its status line covers any news of a save. Opening a
+  flake drops that news. Opening isn't a change of weather, so nothing hurries.
 - On a terminal with only 16 colors, the ice and the vapor are drawn on plain black, with no
   shading. One nudge always changes the tint, but two in a row can bring the same one back.
 - Quitting saves nothing.
