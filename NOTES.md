@@ -1,13 +1,16 @@
 # Notes
 
 ## Open questions
-- A flake that's drawn by hand can be sixfold and in one piece, and yet have no arms that the vapor
-  reaches, so that in some weathers the growth rule adds nothing to it. Should such a file be
-  refused? Here it opens, since the ticket doesn't list it, and time in which it can't grow doesn't
-  count as growing for rule 8. The band stays owed until something freezes.
-- The ticket gives no largest flake, but a large enough file would hang any reader. Is 1,000 rings
-  enough? Here a larger flake is refused. It would take a window of 4,005 columns by 2,004 rows to
-  grow one, and that's the only way that a save could fail to open again.
+- Should looping go on from a flake that would be lost? Here it doesn't, since rules 5, 9 and 15
+  come first. There are three such cases:
+  - If its save fails, the flake stays, the status line says why, and looping tries again every ten
+    seconds.
+  - If a save that failed may have left its file all the same, another try could save the ice twice.
+    So that flake waits for s or n.
+  - An unsaved flake of three rings or fewer, which fills the window only because the window shrank,
+    waits for more room, or for s or n. So does a speck in a window with no room for a ring.
+- Does a flake that's larger than its window "fill" it? Here it doesn't: it's shown reduced and
+  waits, as it always has, so the loop waits too.
 
 ## Rules that must always hold
 1. My flake has sixfold symmetry, however much I fiddle.
@@ -20,12 +23,15 @@
 6. Left alone, a speck fills the window in a few minutes, in any weather.
 7. Saving gives me the whole flake, and never overwrites a file.
 8. Any weather that I change to, and hold for three seconds of growing, leaves a band on all six
-   arms. Hurried or not, a cell freezes by the same growth rule.
+   arms, unless the flake was drawn by hand and can't grow in it. Hurried or not, a cell freezes by
+   the same growth rule.
 9. No single key but Ctrl-C loses an unsaved flake of more than three rings.
 10. A flake that I save and open again is the same flake: every cell, in the tint that it froze in.
 11. Looking through the album never changes my own flake, or any file.
 12. Whatever a file holds, any flake that I'm shown is sixfold.
 13. No file crashes or hangs the program.
+14. With looping off, nothing is saved or started again unless I press a key for it.
+15. Looping never saves the same ice of one flake twice.
 
 ## Other rules
 - A flake stops growing when it reaches the edge of its window. If the window grows, so does it.
@@ -35,7 +41,13 @@
 - Humidity has five settings from 60% to 100%, and temperature has seven from -20°C to -2°C. The
   program starts at 90% and -14°C.
 - Neighboring humidities may look alike.
-- Starting again keeps the weather, the speed and the vapor view, and ends a pause.
+- Starting again with n keeps the weather, the speed, the vapor view and looping, and ends a pause.
+- Looping's ten seconds also begin afresh if the flake gets more room and fills that. A save, a
+  nudge or a question doesn't put them off.
+- Looping picks from the 34 weathers other than the one that's set when the ten seconds end. That
+  isn't a change of weather, so nothing hurries. The new speck withdraws any question.
+- While looping waits for a key, the status line says "Fully grown: s saves it, and n starts
+  another".
 - The question that n, q or Enter asks lapses after four seconds, paused or not, and doesn't stop
   the growth. Any other key that the program uses withdraws it and does its usual job, and that
   includes ? even when all the keys are listed, and an arrow at the album's end. A key that does
@@ -47,6 +59,7 @@
 - If nothing has frozen a second and a half after a change of weather, the flake skips ahead to its
   next ice, and then goes on at its usual pace. One that's paused or has no room does that as soon
   as it can grow. An arrow at the end of its scale is no change, and a new speck doesn't hurry.
+- A band that a hand-drawn flake can't grow stays owed until something freezes.
 - A brief band can be as little as one cell on each arm, or lie on the side branches alone.
 - A save takes the first free number. If it fails, the status line says why for four seconds, and
   the flake carries on.
