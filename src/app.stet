@@ -70,11 +70,13 @@ pub fn App.tick(edit self, room: Size) {
   claim if old @crystal.reach >= room { identical(@crystal, old @crystal) }
   claim @weather == old @weather and new_ice_records(old @crystal, @crystal, @weather)
 
-  // An overdue band forms as soon as the flake can grow, and it takes new ice to form one.
+  // An overdue band forms as soon as the flake can grow, and it takes new ice to form one. The one
+  // exception is an opened flake whose hurry runs to its limit and freezes nothing.
   spec can_grow =
     not (old self).is_paused and (old self).album is none and (old self).crystal.reach < room
-  claim if old @band is :overdue and can_grow and not @is_from_file {
+  claim if old @band is :overdue and can_grow {
     gains_ice(old @crystal, @crystal)
+      or (old @is_from_file and App.hurry called and Crystal.step.calls.size >= 300)
   }
 
   claim @band == if gains_ice(old @crystal, @crystal) { :formed } else { old @band }
@@ -88,14 +90,27 @@ pub fn App.tick(edit self, room: Size) {
   if @crystal.reach >= room { return }
   @work += room * @speed()
   while @work >= work_per_step and @crystal.reach < room {
+    invariant if @band is :overdue { @crystal.reach < room }
+
     @step()
     @work -= work_per_step
   }
 
-  // To hurry is just to take more of the same steps, as far as the first ice.
+  if @band is :overdue { @hurry() }
+}
+
+// To hurry is just to take more of the same steps, as far as the first ice.
+fn App.hurry(edit self) {
+  claim if old @band is :overdue {
+    gains_ice(old @crystal, @crystal) or (old @is_from_file and Crystal.step.calls.size == 300)
+  }
+
+  claim @crystal.reach <= old @crystal.reach + 1
+
   var hurried_steps = 0
   while @band is :overdue and (hurried_steps < most_hurried_steps or not @is_from_file) {
-    invariant if @band is :overdue { @crystal.reach < room }
+    invariant Crystal.step.calls.size == hurried_steps
+    invariant if @band is :overdue { @crystal.reach == old @crystal.reach }
 
     @step()
     hurried_steps += 1
