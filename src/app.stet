@@ -41,6 +41,7 @@ pub type App {
   pub is_paused: Bool = false,
   pub is_fast: Bool = false,
   pub shows_vapor: Bool = false,
+  pub is_looping: Bool = false,
   pub album: Album? = none,      // while it's shown, in place of the crystal
   pub page_turns: Size = 0,      // of the list of keys
   pub readonly ticks: Size = 0,  // leaving out those that were paused

@@ -12,6 +12,7 @@ pub const other_keys: List<Entry> = [
   ("s", "save"),
   ("n", "new"),
   ("a", "album"),
+  ("l", "loop"),
 ]
 
 pub const album_keys: List<Entry> = [("←→", "browse"), ("enter", "open"), ("a", "back")]

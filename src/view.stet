@@ -111,6 +111,7 @@ fn handle_keys(edit app: App) {
   if take_key(edit app, :char('f')) { app.is_fast = not app.is_fast }
   if take_key(edit app, :char('s')) { save(edit app) }
   if take_key(edit app, :char('a')) { enter_album(edit app) }
+  if take_key(edit app, :char('l')) { app.is_looping = not app.is_looping }
   if take_key(edit app, :char('?')) { app.page_turns += 1 }
   if ui.is_pressed(:char('n')) and app.request(:start_again) {
     app.start_again(crystal.fresh_seed())
@@ -301,7 +302,9 @@ fn status(app: App, room: Size) -> Text {
   if app.is_paused { return "Paused" }
   if app.crystal.reach > room { return "Shown reduced: enlarge the window" }
   if app.crystal.reach == room { return "Fully grown: s saves it, and n starts another" }
-  "Growing {app.weather.habit()}{if app.is_fast { ", fast" } else { "" }}"
+  fast = if app.is_fast { ", fast" } else { "" }
+  looping = if app.is_looping { ", looping" } else { "" }
+  "Growing {app.weather.habit()}{fast}{looping}"
 }
 
 fn album_status(shown: Album) -> Text {

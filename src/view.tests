@@ -665,10 +665,12 @@ test "an unsaved flake of more than three rings goes only at the same key twice 
   }
 }
 
-const paged_entries: List<Text> = ["space pause", "v vapor", "f fast", "s save", "n new", "a album"]
+const paged_entries: List<Text> = [
+  "space pause", "v vapor", "f fast", "s save", "n new", "a album", "l loop",
+]
 
 test "every key is listed, in a wide window or a narrow one" {
-  var window = Window.new(each(80, 60), 24)
+  var window = Window.new(each(80, 68), 24)
   screen = window.text()
   expect ["↑↓", "←→", "q quit"].all(key => screen.contains(key))
   expect paged_entries.all(entry => screen.contains(entry))
@@ -678,7 +680,7 @@ test "every key is listed, in a wide window or a narrow one" {
 test "a small window always lists q, and ? brings the other keys into view" {
   (columns, rows, rings) = each((40, 20, 8), (80, 8, 3), (30, 8, 2))
   var window = Window.new(columns, rows), screens: List<Text> = [window.text()]
-  for _ in 0..4 { screens.push(window.press("?")) }
+  for _ in 0..5 { screens.push(window.press("?")) }
   expect screens.all(screen => screen.contains("? more") and screen.contains("q quit"))
   for entry in paged_entries { expect screens.any(screen => screen.contains(entry)) }
 
@@ -712,8 +714,8 @@ test "from 30x8 up, q is always listed, nothing is cut short, and ? goes round a
 
     // This weather has the longest words, and "Paused" leaves no ellipsis on the status line.
     first = window.press("{up} ")
-    all_fit = keys_listed(first).size == 9
-    expect all_fit == if Layout(columns, rows).has_panels { rows >= 12 } else { columns >= 60 }
+    all_fit = keys_listed(first).size == 10
+    expect all_fit == if Layout(columns, rows).has_panels { rows >= 13 } else { columns >= 68 }
 
     var screen = first, seen = Set<Text>()
     for _ in 0..8 {
@@ -724,7 +726,7 @@ test "from 30x8 up, q is always listed, nothing is cut short, and ? goes round a
       if screen == first { break }
     }
 
-    expect screen == first and seen.size == 9
+    expect screen == first and seen.size == 10
   }
 }
 
@@ -815,7 +817,7 @@ test "other keys do nothing in the album, and a band that was owed still comes" 
   var window = paused_at(5)
   flake = cells_of(window.app.crystal)
   album_screen = window.press("{right}a")
-  expect window.press("nns{up} vf") == album_screen
+  expect window.press("nns{up} vfl") == album_screen
   window.wait(30s)
 
   screen = window.press("a")
@@ -1052,4 +1054,39 @@ test "whatever is pressed in the album, no file changes, and only Enter twice ta
   _ = window.press("a")
   expect cells_of(window.app.crystal) == flake and window.app.weather == Weather {}
   expect window.app.is_paused == is_paused and not window.app.is_fast and not window.app.is_saved
+}
+
+const stays_grown = "Fully grown: s saves it, and n starts another"
+
+test "l turns looping on, and off again" {
+  var window = Window.new(80, 24)
+  expect window.status_line() == "Growing feathery branches"
+  expect window.status_after("l") == "Growing feathery branches, looping"
+  expect window.status_after("f") == "Growing feathery branches, fast, looping"
+  expect window.status_after("l") == "Growing feathery branches, fast"
+
+  window.skip_to(11)
+  flake = cells_of(window.app.crystal)
+  window.wait(1m)
+  expect window.status_line() == stays_grown and cells_of(window.app.crystal) == flake
+  expect Fs.files.is_empty()
+}
+
+test "l is listed after a" {
+  var window = Window.new(68, 24)
+  expect window.text().contains("a album  l loop  q quit")
+}
+
+test "n and Enter leave looping as it is, and l does nothing in the album" {
+  put_save(1)
+  is_looping = each(false, true)
+  var window = Window.new(80, 24)
+  if is_looping { _ = window.press("l") }
+  status = window.status_after(each("n", "a{enter} ", "ala"))
+  expect status.starts_with("Growing") and status.ends_with(", looping") == is_looping
+}
+
+test "l withdraws a question" {
+  var window = paused_at(5)
+  expect window.status_after("nl") == "Paused" and window.status_after("n") == asks_to_discard
 }
