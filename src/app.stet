@@ -42,10 +42,11 @@ pub type App {
   pub is_fast: Bool = false,
   pub shows_vapor: Bool = false,
   pub is_looping: Bool = false,
-  pub album: Album? = none,      // while it's shown, in place of the crystal
-  pub page_turns: Size = 0,      // of the list of keys
-  pub readonly ticks: Size = 0,  // leaving out those that were paused
-  pub notice: Text? = none,      // news for the watcher, which the screen clears after a while
+  pub readonly wait_count: Size = 0,  // of times that looping's wait has begun afresh
+  pub album: Album? = none,           // while it's shown, in place of the crystal
+  pub page_turns: Size = 0,           // of the list of keys
+  pub readonly ticks: Size = 0,       // leaving out those that were paused
+  pub notice: Text? = none,           // news for the watcher, which the screen clears after a while
   pub readonly notice_count: Size = 0,
   pub readonly is_saved: Bool = false,  // whether a save holds all of the crystal's ice
   pub readonly is_from_file: Bool = false,
@@ -154,13 +155,16 @@ pub fn App.announce(edit self, take notice: Text) {
 
 pub fn App.mark_saved(edit self) { @is_saved = true }
 
+// Whether the flake can be given up without a save.
+pub fn App.can_be_spared(self) -> Bool { @crystal.reach <= expendable_rings or @is_saved }
+
 // Returns whether to go ahead. If that would lose unsaved work, the first request only raises a
 // question, and the same request has to come again while that stands.
 pub fn App.request(edit self, discard: Discard) -> Bool {
   claim result == (@crystal.reach <= 3 or @is_saved or old @question == discard)
   claim if result { @question is none } else { @question == discard }
 
-  if @crystal.reach <= expendable_rings or @is_saved or @question == discard {
+  if @can_be_spared() or @question == discard {
     @question = none
     return true
   }
@@ -185,6 +189,20 @@ pub fn App.start_again(edit self, seed: u64) {
   @is_from_file = false
   @is_paused = false
   @work = 0
+}
+
+// Whether looping is waiting to replace the flake, in a window with this much room.
+pub fn App.awaits_next(self, room: Size) -> Bool {
+  @is_looping and not @is_paused and @album is none and @crystal.reach == room
+}
+
+pub fn App.restart_wait(edit self) { @wait_count += 1 }
+
+// Begins looping's next speck, in this weather.
+pub fn App.start_next(edit self, weather: Weather, seed: u64) {
+  @weather = weather
+  @question = none  // It was about the flake that's gone.
+  @start_again(seed)
 }
 
 // Leaves the album, with this flake in place of the watcher's own. Its weather isn't owed a band.

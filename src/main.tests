@@ -5,6 +5,7 @@ import unix { FakeTerminal }
 import extra/tui
 import ./flakes { arm_bands, keys_for, read_strokes }
 import ./palette { tint }
+import ./save_format
 import ./weather { Humidity, Temperature, Weather }
 
 with Env = FakeEnv.new(),
@@ -121,6 +122,30 @@ test "each run grows a flake of its own" {
   }
 
   expect Set.of(Fs.files.values()).size > 1
+}
+
+test "left looping, it saves one flake after another, in weathers that differ from run to run" {
+  set_time_limit(120s)
+  run_as_written()
+  var runs = Set<List<Weather>>()
+  for _ in 0..2 {
+    Fs.files.clear()
+    Stdin.after(1s, "lfv")
+    Stdin.after(210s, "\x03")
+    _ = main()
+
+    var weathers = List<Weather>()
+    for number in 1..=5 {
+      saved = save_format.parse(io.read_text("./snowflake-{number}.txt"), 1) else panic("refused")
+      expect saved.crystal.reach == 11 and saved.crystal.weathers() == [saved.weather]
+      expect weathers.last() != saved.weather
+      weathers.push(saved.weather)
+    }
+
+    runs.add(weathers)
+  }
+
+  expect runs.size == 2
 }
 
 test "quitting saves nothing" {

@@ -19,6 +19,9 @@ const panel_padding = 1
 const notice_time = 4s
 const question_time = 4s
 
+// How long a fully grown flake stays while looping is on.
+const time_before_next = 10s
+
 // A weather that's held this long is hurried into a band, well inside the three seconds that are
 // promised. This isn't counted in ticks, since a slow terminal or a huge window misses some.
 const time_before_hurry = 1500ms
@@ -78,6 +81,7 @@ pub fn show(edit app: App, support: ColorSupport) {
   ui.with_size((columns, rows) => {
     layout = Layout(columns, rows)
     if ui.every("grow", tick_period) { app.tick(layout.room) }
+    run_loop(edit app, layout.room)
 
     ui.column(height: :fill, style: faint, () => {
       if app.album is some(shown) {
@@ -106,12 +110,20 @@ fn handle_keys(edit app: App) {
   if take_key(edit app, :down) { app.nudge(:drier) }
   if take_key(edit app, :right) { app.nudge(:warmer) }
   if take_key(edit app, :left) { app.nudge(:colder) }
-  if take_key(edit app, :char(' ')) { app.is_paused = not app.is_paused }
+  if take_key(edit app, :char(' ')) {
+    app.is_paused = not app.is_paused
+    app.restart_wait()
+  }
+
   if take_key(edit app, :char('v')) { app.shows_vapor = not app.shows_vapor }
   if take_key(edit app, :char('f')) { app.is_fast = not app.is_fast }
   if take_key(edit app, :char('s')) { save(edit app) }
   if take_key(edit app, :char('a')) { enter_album(edit app) }
-  if take_key(edit app, :char('l')) { app.is_looping = not app.is_looping }
+  if take_key(edit app, :char('l')) {
+    app.is_looping = not app.is_looping
+    app.restart_wait()
+  }
+
   if take_key(edit app, :char('?')) { app.page_turns += 1 }
   if ui.is_pressed(:char('n')) and app.request(:start_again) {
     app.start_again(crystal.fresh_seed())
@@ -127,7 +139,11 @@ fn handle_album_keys(edit app: App) {
   if take_key(edit app, :left) and edit app.album is some(shown) { shown.turn(-1) }
   if take_key(edit app, :right) and edit app.album is some(shown) { shown.turn(1) }
   if take_key(edit app, :char('?')) and edit app.album is some(shown) { shown.page_turns += 1 }
-  if take_key(edit app, :char('a')) { app.album = none }
+  if take_key(edit app, :char('a')) {
+    app.album = none
+    app.restart_wait()
+  }
+
   if ui.is_pressed(:enter) and app.album?.flake is some(flake) and app.request(:open) {
     app.open(flake)
   }
@@ -138,6 +154,20 @@ fn take_key(edit app: App, key: Key) -> Bool {
   is_pressed = ui.is_pressed(key)
   if is_pressed { app.withdraw_question() }
   is_pressed
+}
+
+// Once a fully grown flake has had its time, saves it if need be and begins another. If the save
+// fails, the flake stays for another wait.
+fn run_loop(edit app: App, room: Size) {
+  // A timer outlives whatever comes and goes between two frames, so each wait has its own name.
+  if app.awaits_next(room) and ui.after("loop {app.wait_count}", time_before_next) {
+    if not app.can_be_spared() { save(edit app) }
+    if app.can_be_spared() {
+      app.start_next(app.weather.random_other(), crystal.fresh_seed())
+    }
+
+    app.restart_wait()
+  }
 }
 
 // Saves the flake, and says how that went. A failure leaves out the file's name, so that its reason
@@ -301,6 +331,7 @@ fn status(app: App, room: Size) -> Text {
   if app.notice is some(notice) { return notice }
   if app.is_paused { return "Paused" }
   if app.crystal.reach > room { return "Shown reduced: enlarge the window" }
+  if app.awaits_next(room) { return "Fully grown: another starts soon" }
   if app.crystal.reach == room { return "Fully grown: s saves it, and n starts another" }
   fast = if app.is_fast { ", fast" } else { "" }
   looping = if app.is_looping { ", looping" } else { "" }

@@ -1057,6 +1057,7 @@ test "whatever is pressed in the album, no file changes, and only Enter twice ta
 }
 
 const stays_grown = "Fully grown: s saves it, and n starts another"
+const starts_soon = "Fully grown: another starts soon"
 
 test "l turns looping on, and off again" {
   var window = Window.new(80, 24)
@@ -1089,4 +1090,162 @@ test "n and Enter leave looping as it is, and l does nothing in the album" {
 test "l withdraws a question" {
   var window = paused_at(5)
   expect window.status_after("nl") == "Paused" and window.status_after("n") == asks_to_discard
+}
+
+// The program after these keys, at the moment that its flake fills the window.
+fn fully_grown(keys: Str, columns: Size = 80, rows: Size = 24) -> Window {
+  var window = Window.new(columns, rows)
+  _ = window.press(keys)
+  window.skip_to(Layout(columns, rows).room)
+  _ = window.text()
+  window
+}
+
+// Checks that neither the flake nor the folder changes for this long.
+fn Window.expect_to_stay(edit self, time: Duration) {
+  (flake, files) = (cells_of(@app.crystal), copy Fs.files)
+  @wait(time)
+  expect cells_of(@app.crystal) == flake and Fs.files == files
+}
+
+// Checks that a speck takes the flake's place after just this long.
+fn Window.expect_speck_after(edit self, time: Duration) {
+  @expect_to_stay(time - tick_period)
+  @wait(tick_period)
+  expect @app.crystal.reach == 0
+}
+
+fn read_save(number: Int) -> save_format.SavedFlake {
+  save_format.parse(io.read_text("./snowflake-{number}.txt"), 1) else panic("it was refused")
+}
+
+test "looping saves a fully grown flake after ten seconds, and starts a speck in other weather" {
+  var window = Window.new(80, 24)
+  _ = window.press("lfv")
+  while window.app.crystal.reach < 11 { window.wait(tick_period) }
+  expect window.status_line() == starts_soon
+  flake = tints_of(window.app.crystal)
+  window.expect_speck_after(10s)
+  expect window.status_line() == "Saved snowflake-1.txt" and window.text().contains("~ ~ ~")
+  expect tints_of(read_save(1).crystal) == flake
+  expect io.read_text("snowflake-1.txt").contains("\nWeather 90% -14C\n")
+
+  weather = window.app.weather
+  expect weather != Weather {}
+  expect read_strokes(window.frame(), 39, 11)[(0, 0)].color == tint(weather).color()
+  window.wait(4s)
+  expect window.status_line() == "Growing {weather.habit()}, fast, looping"
+}
+
+test "the ten seconds are the same at the usual speed, and on a slow terminal" {
+  var window = fully_grown("l")
+  window.wait(9500ms, frame_time: each(tick_period, 500ms))
+  window.expect_speck_after(500ms)
+  expect Fs.files.size == 1
+}
+
+test "looping doesn't save a flake again, and neither s nor a nudge puts it off" {
+  var window = fully_grown("l")
+  window.wait(5s)
+  _ = window.press(each("s", "s{right}", "{right}s"))
+  weather = window.app.weather
+  window.expect_speck_after(5s)
+  expect io.list_names(".") == ["snowflake-1.txt"] and window.app.weather != weather
+
+  // The speck isn't owed a band.
+  window.wait(2s)
+  expect window.app.crystal.reach == 0
+}
+
+test "the ten seconds begin afresh after a pause or the album, however brief" {
+  put_save(7)
+  (away, back) = each((" ", " "), ("al", "a"), ("  ", ""), ("aa", ""))
+  var window = fully_grown("l")
+  window.wait(8s)
+  _ = window.press(away)
+  if back != "" { window.expect_to_stay(1m) }
+  expect window.status_after(back) == starts_soon
+  window.expect_speck_after(10s)
+  expect read_save(1).crystal.reach == 11
+}
+
+test "the ten seconds begin afresh when looping is turned on" {
+  var window = fully_grown("")
+  window.expect_to_stay(1m)
+  expect window.status_after("l") == starts_soon
+  window.expect_to_stay(9s)
+  for keys in each(["l", "l"], ["ll", ""]) { _ = window.press(keys) }
+  window.expect_speck_after(10s)
+  expect read_save(1).crystal.reach == 11
+}
+
+test "an opened flake waits while it's paused, and looping doesn't save it again" {
+  put_save(1, save_format.text(grown(11, Weather {}), Weather {}))
+  var window = Window.new(80, 24)
+  expect window.status_after("la{enter}") == "Paused"
+  window.expect_to_stay(1m)
+  expect window.status_line() == "Paused" and window.status_after(" ") == starts_soon
+  window.expect_speck_after(10s)
+  expect Fs.files.size == 1
+
+  weather = window.app.weather
+  expect window.status_after("n").ends_with(", looping") and window.app.weather == weather
+}
+
+test "looping saves a flake from four rings up" {
+  (rows, rings) = each((8, 3), (10, 4))
+  var window = fully_grown("l", 80, rows)
+  expect window.app.crystal.reach == rings
+  window.expect_speck_after(10s)
+  expect Fs.files.is_empty() == (rings == 3)
+}
+
+test "in a window with room for two rings, one flake follows another and none is saved" {
+  var window = Window.new(30, 8), speck_count = 0
+  _ = window.press("l")
+  for _ in 0..300 {
+    was_grown = window.app.crystal.reach == 2
+    window.wait(1s)
+    if was_grown and window.app.crystal.reach == 0 { speck_count += 1 }
+  }
+
+  expect speck_count >= 3 and Fs.files.is_empty()
+}
+
+test "a flake whose save fails stays, and looping tries again every ten seconds" {
+  var window = fully_grown("l")
+  Fs.free_bytes = 0
+  for _ in 0..2 {
+    window.expect_to_stay(10s)
+    expect window.status_line() == "Not saved: {FsError.full}"
+  }
+
+  Fs.free_bytes = 1_000_000
+  window.expect_speck_after(10s)
+  expect window.status_line() == "Saved snowflake-1.txt"
+}
+
+test "the new speck withdraws a question, so that the news of the save shows" {
+  var window = fully_grown("l")
+  window.wait(8s)
+  expect window.status_after(each("n", "q")).starts_with("Unsaved flake")
+  window.expect_speck_after(2s)
+  expect window.status_line() == "Saved snowflake-1.txt" and not window.session.has_quit()
+}
+
+test "looping leaves a reduced flake alone, and a flake that gets more room grows on" {
+  var window = fully_grown("l")
+  window.wait(8s)
+  expect window.resize(40, 10).contains("Shown reduced")
+  window.expect_to_stay(1m)
+  _ = window.resize(80, 24)
+  window.expect_to_stay(9900ms)
+
+  // The window grows just before the ten seconds end.
+  _ = window.resize(100, 26)
+  window.wait(tick_period)
+  expect window.status_line().starts_with("Growing")
+  while window.app.crystal.reach < 12 { window.wait(tick_period) }
+  window.expect_speck_after(10s)
+  expect read_save(1).crystal.reach == 12
 }

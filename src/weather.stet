@@ -47,6 +47,12 @@ pub fn Weather.nudged(self, nudge: Nudge) -> Weather {
   }
 }
 
+// Any weather but this one, picked at random.
+pub fn Weather.random_other(self) -> Weather {
+  others = all_weathers.filter(other => other != self)
+  others[Random.below(others.size)]
+}
+
 // Roughly what this weather grows, as a hint for the watcher.
 pub fn Weather.habit(self) -> Str {
   filling = @humidity.filling * @temperature.filling / 100
