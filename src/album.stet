@@ -5,7 +5,8 @@ import ./save_format { SavedFlake }
 import ./weather { Weather }
 
 // Saves the flake under the first of snowflake-1.txt, snowflake-2.txt and so on that's free, and
-// returns that name.
+// returns that name. A save can fail after its file has appeared, as when the folder can't be
+// synced, so a failure has `may_be_partly_done` unless it's known to have left none.
 pub fn save(crystal: Crystal, weather: Weather) -> Text {
   // What's written is this flake's text, and a save that wrote nothing isn't a success.
   claim before io.save_new(_, contents) { contents == save_format.text(crystal, weather).bytes }
@@ -16,9 +17,18 @@ pub fn save(crystal: Crystal, weather: Weather) -> Text {
   loop {
     number += 1
     name = "snowflake-{number}.txt"
-    io.save_new("./{name}", text) catch io.Error { reason: :exists, .. } { continue }
+    io.save_new("./{name}", text) catch e {
+      if e.reason is :exists { continue }
+      fail io.Error { ..e, may_be_partly_done: may_hold(name, text) }
+    }
+
     return name
   }
+}
+
+fn may_hold(name: Str, text: Str) -> Bool {
+  contents = read_file(name) catch e { return e.reason is not :missing }
+  contents == text.bytes
 }
 
 // A look through the saves, which shows one at a time.

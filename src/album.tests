@@ -35,6 +35,15 @@ test "a full disk is a failure, and leaves no file" {
   expect io.list_names(".").is_empty()
 }
 
+test "a failure says whether it may have left the flake's file" {
+  io.save("snowflake-1.txt", "mine")
+  Fs.failing_calls = [each(0..30)]
+  _ = save(grown(2, Weather {}), Weather {}) catch e {
+    expect e.may_be_partly_done == Fs.files.has("snowflake-2.txt")
+    return
+  }
+}
+
 fn listed() -> Album { list() else panic("the folder has no saves") }
 
 test "a folder with no saves has no album" {

@@ -48,7 +48,8 @@ pub type App {
   pub readonly ticks: Size = 0,       // leaving out those that were paused
   pub notice: Text? = none,           // news for the watcher, which the screen clears after a while
   pub readonly notice_count: Size = 0,
-  pub readonly is_saved: Bool = false,  // whether a save holds all of the crystal's ice
+  pub readonly is_saved: Bool = false,          // whether a save holds all of the crystal's ice
+  pub readonly is_save_in_doubt: Bool = false,  // whether one that failed may hold it all the same
   pub readonly is_from_file: Bool = false,
   pub readonly question: Discard? = none,  // what the watcher is being asked to confirm
   pub readonly question_count: Size = 0,
@@ -123,6 +124,7 @@ fn App.step(edit self) {
   if @crystal.step(@weather) {
     @band = :formed
     @is_saved = false
+    @is_save_in_doubt = false
   }
 }
 
@@ -155,6 +157,8 @@ pub fn App.announce(edit self, take notice: Text) {
 
 pub fn App.mark_saved(edit self) { @is_saved = true }
 
+pub fn App.mark_save_in_doubt(edit self) { @is_save_in_doubt = true }
+
 // Whether the flake can be given up without a save.
 pub fn App.can_be_spared(self) -> Bool { @crystal.reach <= expendable_rings or @is_saved }
 
@@ -186,6 +190,7 @@ pub fn App.start_again(edit self, seed: u64) {
   @crystal = Crystal.new(@weather, seed)
   @band = :formed
   @is_saved = false
+  @is_save_in_doubt = false
   @is_from_file = false
   @is_paused = false
   @work = 0
@@ -193,7 +198,10 @@ pub fn App.start_again(edit self, seed: u64) {
 
 // Whether looping is waiting to replace the flake, in a window with this much room.
 pub fn App.awaits_next(self, room: Size) -> Bool {
-  @is_looping and not @is_paused and @album is none and @crystal.reach == room
+  if not @is_looping or @is_paused or @album is not none or @crystal.reach != room { return false }
+
+  // After a save that's in doubt, to go on might lose the flake, or else save it twice.
+  @can_be_spared() or not @is_save_in_doubt
 }
 
 pub fn App.restart_wait(edit self) { @wait_count += 1 }
@@ -215,6 +223,7 @@ pub fn App.open(edit self, take flake: SavedFlake) {
   @weather = flake.weather
   @band = :formed
   @is_saved = true
+  @is_save_in_doubt = false
   @is_from_file = true
   @is_paused = true
   @work = 0

@@ -174,6 +174,7 @@ fn run_loop(edit app: App, room: Size) {
 // fits a narrow window.
 fn save(edit app: App) {
   name = album.save(app.crystal, app.weather) catch e {
+    if e.may_be_partly_done { app.mark_save_in_doubt() }
     app.announce("Not saved: {e.reason}")
     return
   }

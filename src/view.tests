@@ -1225,6 +1225,43 @@ test "a flake whose save fails stays, and looping tries again every ten seconds"
   expect window.status_line() == "Saved snowflake-1.txt"
 }
 
+test "wherever a save fails, looping neither loses the flake nor saves it twice" {
+  var window = fully_grown("l", 80, 10)
+  flake = tints_of(window.app.crystal)
+  Fs.failing_calls = [each(0..20)]
+  _ = window.press(each("", "s"))
+  window.wait(30s, frame_time: 1s)
+  Fs.failing_calls = []
+
+  expect Fs.files.keys().filter(name => name.starts_with("snowflake")) == ["snowflake-1.txt"]
+  expect tints_of(read_save(1).crystal) == flake
+}
+
+test "after a failed save that left its file, looping waits for a key or for new ice" {
+  var window = fully_grown("l", 80, 10)
+  Fs.syncs_before_failure = 1
+  window.wait(10s)
+  expect window.status_line().starts_with("Not saved: ") and Fs.files.size == 1
+  Fs.syncs_before_failure = none
+  window.expect_to_stay(30s)
+  expect window.status_line() == stays_grown
+
+  match each("s", "nn", "more room") {
+    "more room" => {
+      _ = window.resize(80, 12)
+      window.skip_to(5)
+    }
+    keys => {
+      _ = window.press(keys)
+      window.skip_to(4)
+    }
+  }
+
+  _ = window.text()
+  window.expect_speck_after(10s)
+  expect Fs.files.size == 2
+}
+
 test "the new speck withdraws a question, so that the news of the save shows" {
   var window = fully_grown("l")
   window.wait(8s)
