@@ -51,7 +51,8 @@ pub type App {
   pub readonly is_saved: Bool = false,          // whether a save holds all of the crystal's ice
   pub readonly is_save_in_doubt: Bool = false,  // whether one that failed may hold it all the same
   pub readonly is_from_file: Bool = false,
-  pub readonly question: Discard? = none,  // what the watcher is being asked to confirm
+  pub readonly has_grown_to_edge: Bool = false,  // whether its last ring filled the window then
+  pub readonly question: Discard? = none,        // what the watcher is being asked to confirm
   pub readonly question_count: Size = 0,
   work: Size = 0,
 }
@@ -91,6 +92,7 @@ pub fn App.tick(edit self, room: Size) {
   @ticks += 1
 
   if @crystal.reach >= room { return }
+  reach_before = @crystal.reach
   @work += room * @speed()
   while @work >= work_per_step and @crystal.reach < room {
     invariant if @band is :overdue { @crystal.reach < room }
@@ -100,6 +102,7 @@ pub fn App.tick(edit self, room: Size) {
   }
 
   if @band is :overdue { @hurry() }
+  if @crystal.reach > reach_before { @has_grown_to_edge = @crystal.reach == room }
 }
 
 // To hurry is just to take more of the same steps, as far as the first ice.
@@ -192,6 +195,7 @@ pub fn App.start_again(edit self, seed: u64) {
   @is_saved = false
   @is_save_in_doubt = false
   @is_from_file = false
+  @has_grown_to_edge = false
   @is_paused = false
   @work = 0
 }
@@ -199,9 +203,13 @@ pub fn App.start_again(edit self, seed: u64) {
 // Whether looping is waiting to replace the flake, in a window with this much room.
 pub fn App.awaits_next(self, room: Size) -> Bool {
   if not @is_looping or @is_paused or @album is not none or @crystal.reach != room { return false }
+  if @is_saved { return true }
+
+  // A small flake goes without a save, so it would be lost to a window that had shrunk around it.
+  if @crystal.reach <= expendable_rings { return @has_grown_to_edge }
 
   // After a save that's in doubt, to go on might lose the flake, or else save it twice.
-  @can_be_spared() or not @is_save_in_doubt
+  not @is_save_in_doubt
 }
 
 pub fn App.restart_wait(edit self) { @wait_count += 1 }
@@ -225,6 +233,7 @@ pub fn App.open(edit self, take flake: SavedFlake) {
   @is_saved = true
   @is_save_in_doubt = false
   @is_from_file = true
+  @has_grown_to_edge = false
   @is_paused = true
   @work = 0
   @album = none

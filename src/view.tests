@@ -1286,3 +1286,23 @@ test "looping leaves a reduced flake alone, and a flake that gets more room grow
   window.expect_speck_after(10s)
   expect read_save(1).crystal.reach == 12
 }
+
+test "while looping, a window that shrinks around a flake doesn't lose it" {
+  (rings, rows) = each((0, 3), (1, 4), (3, 8), (4, 10))
+  var window = Window.new(80, 24)
+  _ = window.press("l")
+  while window.app.crystal.reach < rings { window.wait(tick_period) }
+  flake = tints_of(window.app.crystal)
+  _ = window.resize(80, rows)
+  expect Layout(80, rows).room == rings
+  if rings == 4 {
+    window.expect_speck_after(10s)
+    expect tints_of(read_save(1).crystal) == flake
+    return
+  }
+
+  window.expect_to_stay(1m)
+  expect window.status_line() == stays_grown
+  _ = window.resize(80, 24)
+  expect window.status_line().ends_with(", looping") and tints_of(window.app.crystal) == flake
+}
