@@ -88,6 +88,14 @@ pub fn App.tick(edit self, room: Size) {
   // A save holds the flake exactly until it gains ice.
   claim @is_saved == (old @is_saved and not gains_ice(old @crystal, @crystal))
 
+  // A window that shrinks around the flake doesn't count as the flake growing to its edge.
+  claim @has_grown_to_edge
+    == if @crystal.reach > old @crystal.reach {
+      @crystal.reach == room
+    } else {
+      old @has_grown_to_edge
+    }
+
   if @is_paused or @album is not none { return }
   @ticks += 1
 
@@ -186,8 +194,8 @@ pub fn App.withdraw_question(edit self) { @question = none }
 // Begins a new speck in the same weather.
 pub fn App.start_again(edit self, seed: u64) {
   claim @weather == old @weather and @is_fast == old @is_fast and @shows_vapor == old @shows_vapor
-  claim not @is_paused
-  claim not @is_saved and not @is_from_file and @band is :formed
+  claim not @is_paused and @is_looping == old @is_looping
+  claim not @is_saved and not @is_from_file and not @has_grown_to_edge and @band is :formed
   claim @crystal.reach == 0 and @crystal.at(center) == :ice(@weather)
 
   @crystal = Crystal.new(@weather, seed)
@@ -226,6 +234,7 @@ pub fn App.open(edit self, take flake: SavedFlake) {
   claim identical(@crystal, (old flake).crystal) and @weather == (old flake).weather
   claim @is_paused and @is_saved and @band is :formed and @album is none
   claim @is_fast == old @is_fast and @shows_vapor == old @shows_vapor
+  claim @is_looping == old @is_looping and not @has_grown_to_edge
 
   @crystal = take flake.crystal
   @weather = flake.weather

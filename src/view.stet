@@ -5,6 +5,7 @@ import extra/tui { Key, Run, Style }
 import ./album { Album }
 import ./app { App, Discard, tick_period }
 import ./crystal { gains_ice, keeps_ice }
+import ./hex { center }
 import ./key_list { Entry, album_keys, other_keys, weather_keys }
 import ./layout { Layout, panel_columns }
 import ./palette { night, tint, white }
@@ -29,13 +30,36 @@ const time_before_hurry = 1500ms
 // This runs again after every key or timer, so change the state only inside a handler, such as
 // `if ui.is_pressed(…)` or `if ui.every(…)`.
 pub fn show(edit app: App, support: ColorSupport) {
-  // No key, timer or size of window costs the crystal any ice, except the keys that replace it.
+  // No key, timer or size of window costs the crystal any ice, unless the flake is replaced.
   claim if App.start_again never called and App.open never called {
     keeps_ice(old app.crystal, app.crystal)
   }
 
-  claim before App.start_again(_, _) { ui.is_pressed(:char('n')) returned true }
   claim before App.open(_, _) { ui.is_pressed(:enter) returned true }
+
+  // With looping off, nothing is saved or started again without its key. Only l turns looping on.
+  claim before App.start_again(_, _) {
+    ui.is_pressed(:char('n')) returned true or may_loop(old app)
+  }
+
+  claim before album.save(_, _) { ui.is_pressed(:char('s')) returned true or may_loop(old app) }
+  claim app.is_looping == old app.is_looping or ui.is_pressed(:char('l')) returned true
+
+  // A flake stays saved until it gains ice or is replaced, and meanwhile only s saves it again.
+  claim if old app.is_saved and App.start_again never called and App.open never called {
+    app.is_saved or gains_ice(old app.crystal, app.crystal)
+  }
+
+  claim before album.save(crystal, _) {
+    ui.is_pressed(:char('s')) returned true
+      or not old app.is_saved
+      or gains_ice(old app.crystal, crystal)
+      or App.start_again called
+  }
+
+  claim if album.save returned _ and App.start_again never called {
+    app.is_saved or gains_ice(old app.crystal, app.crystal)
+  }
 
   // Looking through the album saves nothing, and leaves the watcher's own flake as it is.
   claim if old app.album is not none { album.save never called and App.start_again never called }
@@ -66,7 +90,8 @@ pub fn show(edit app: App, support: ColorSupport) {
     app.withdraw_question()
   }
 
-  if app.album is none { handle_keys(edit app) } else { handle_album_keys(edit app) }
+  was_in_album = app.album is not none
+  if was_in_album { handle_album_keys(edit app) } else { handle_keys(edit app) }
   if ui.is_pressed(:char('q')) and app.request(:quit) { ui.quit() }
 
   // Each notice has a timer of its own, even if it has the same words as the last.
@@ -81,7 +106,9 @@ pub fn show(edit app: App, support: ColorSupport) {
   ui.with_size((columns, rows) => {
     layout = Layout(columns, rows)
     if ui.every("grow", tick_period) { app.tick(layout.room) }
-    run_loop(edit app, layout.room)
+
+    // A pass that handles the album's keys never saves or replaces the flake behind it.
+    if not was_in_album { run_loop(edit app, layout.room) }
 
     ui.column(height: :fill, style: faint, () => {
       if app.album is some(shown) {
@@ -95,6 +122,11 @@ pub fn show(edit app: App, support: ColorSupport) {
   })
 }
 
+// Whether looping was on already, or l has just been pressed.
+spec fn may_loop(earlier: App) -> Bool {
+  earlier.is_looping or ui.is_pressed(:char('l')) returned true
+}
+
 // Whether the watcher's own flake, its weather and its settings are just as they were.
 spec fn is_as_left(earlier: App, later: App) -> Bool {
   identical(later.crystal, earlier.crystal)
@@ -103,6 +135,7 @@ spec fn is_as_left(earlier: App, later: App) -> Bool {
     and later.is_paused == earlier.is_paused
     and later.is_fast == earlier.is_fast
     and later.shows_vapor == earlier.shows_vapor
+    and later.is_looping == earlier.is_looping
 }
 
 fn handle_keys(edit app: App) {
@@ -159,6 +192,40 @@ fn take_key(edit app: App, key: Key) -> Bool {
 // Once a fully grown flake has had its time, saves it if need be and begins another. If the save
 // fails, the flake stays for another wait.
 fn run_loop(edit app: App, room: Size) {
+  claim if not old app.is_looping
+      or old app.is_paused
+      or old app.album is not none
+      or old app.crystal.reach != room {
+    identical(app, old app) and album.save never called
+  }
+
+  // Looping saves no ice that a file may already hold, and no flake of three rings or fewer.
+  claim before album.save(crystal, weather) {
+    identical(crystal, old app.crystal)
+      and weather == old app.weather
+      and crystal.reach > 3
+      and not old app.is_saved
+      and not old app.is_save_in_doubt
+  }
+
+  claim album.save.calls.size <= 1
+  claim after album.save returned _ { App.start_again called }
+
+  // It replaces no flake that isn't saved, unless that's a small one which grew to its window's
+  // edge.
+  claim before App.start_again(_, _) {
+    old app.is_saved
+      or album.save returned _
+      or (old app.crystal.reach <= 3 and old app.has_grown_to_edge)
+  }
+
+  claim if App.start_again called {
+    app.weather != old app.weather and app.crystal.at(center) == :ice(app.weather)
+  }
+
+  claim app.is_looping == old app.is_looping
+  claim app.is_fast == old app.is_fast and app.shows_vapor == old app.shows_vapor
+
   // A timer outlives whatever comes and goes between two frames, so each wait has its own name.
   if app.awaits_next(room) and ui.after("loop {app.wait_count}", time_before_next) {
     if not app.can_be_spared() { save(edit app) }

@@ -49,6 +49,8 @@ pub fn Weather.nudged(self, nudge: Nudge) -> Weather {
 
 // Any weather but this one, picked at random.
 pub fn Weather.random_other(self) -> Weather {
+  claim result != self
+
   others = all_weathers.filter(other => other != self)
   others[Random.below(others.size)]
 }
