@@ -49,6 +49,16 @@ fn Window.press(edit self, keys: Str) -> Text {
   @text()
 }
 
+// Sends a key once, and then 30 times a second from half a second later.
+fn Window.hold(edit self, key: Str, time: Duration) {
+  _ = @press(key)
+  @wait(500ms)
+  for _ in 0..(time - 500ms).ms() * 30 / 1000 {
+    @session.advance(1s / 30)
+    _ = @press(key)
+  }
+}
+
 fn Window.resize(edit self, columns: Int, rows: Int) -> Text {
   @session.resize((columns, rows))
   @text()
@@ -395,6 +405,17 @@ test "a question lapses even if no frame is drawn meanwhile" {
   _ = window.press("n")
   window.session.advance(5s)
   expect window.press("n").contains(asks_to_discard) and window.app.crystal.reach == 5
+}
+
+test "holding n, q or Enter down doesn't lose an unsaved flake" {
+  put_save(1)
+  (first_keys, key) = each(("", "n"), ("", "q"), ("a", enter))
+  var window = paused_at(6)
+  flake = tints_of(window.app.crystal)
+  _ = window.press(first_keys)
+  window.hold(key, 6s)
+  expect not window.session.has_quit() and window.app.crystal.reach == 6
+  expect tints_of(window.app.crystal) == flake and window.status_line().starts_with("Unsaved flake")
 }
 
 test "v reveals the vapor, and then hides it" {
