@@ -65,19 +65,20 @@ pub fn show(edit app: App, support: ColorSupport) {
   claim if old app.album is not none { album.save never called and App.start_again never called }
   claim if old app.album is not none and app.album is not none { is_as_left(old app, app) }
 
-  // No single key loses an unsaved flake of more than three rings.
+  // No single key loses an unsaved flake of more than three rings. It takes one key to raise the
+  // question, and y to answer it.
   spec can_be_spared = (old app).crystal.reach <= 3 or (old app).is_saved
   claim before App.start_again(_, _) {
-    can_be_spared or App.mark_saved called or old app.question == :start_again
+    can_be_spared or App.mark_saved called or says_yes(old app, :start_again)
   }
 
-  claim before App.open(_, _) { can_be_spared or old app.question == :open }
+  claim before App.open(_, _) { can_be_spared or says_yes(old app, :open) }
   claim before ui.quit {
     can_be_spared
       or App.mark_saved called
       or App.start_again called
       or App.open called
-      or old app.question == :quit
+      or says_yes(old app, :quit)
   }
 
   // A flake counts as saved only if a save of it worked or it was opened, and until it gains ice.
@@ -120,6 +121,11 @@ pub fn show(edit app: App, support: ColorSupport) {
       ui.label(status(app, layout.room), align: :center)
     })
   })
+}
+
+// Whether this question was standing already, and y has just been pressed.
+spec fn says_yes(earlier: App, discard: Discard) -> Bool {
+  earlier.question == discard and ui.is_pressed(:char('y')) returned true
 }
 
 // Whether looping was on already, or l has just been pressed.

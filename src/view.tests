@@ -418,6 +418,25 @@ test "holding n, q or Enter down doesn't lose an unsaved flake" {
   expect tints_of(window.app.crystal) == flake and window.status_line().starts_with("Unsaved flake")
 }
 
+test "no single key loses an unsaved flake, however often it's pressed" {
+  put_save(9)
+  keys = [up, down, left, right, enter] + List.filled_by(95, at => "{Char(u8(32 + at))}")
+  (first_keys, gap) = (each("", "a"), each(0s, 1s, 5s))
+  var start = Window.new(40, 12)
+  start.skip_to(4)
+  ice = tints_of(start.app.crystal)
+  for key in keys {
+    var window = Window { app: start.app, session: ui.Session.new((40, 12)) }
+    _ = window.press(first_keys)
+    for _ in 0..4 {
+      _ = window.press(key)
+      window.session.advance(gap)
+    }
+
+    expect not window.session.has_quit() and tints_of(window.app.crystal) == ice
+  }
+}
+
 test "v reveals the vapor, and then hides it" {
   var window = Window.new(80, 24)
   before = window.text()
