@@ -25,7 +25,8 @@
 8. Any weather that I change to, and hold for three seconds of growing, leaves a band on all six
    arms, unless the flake was drawn by hand and can't grow in it. Hurried or not, a cell freezes by
    the same growth rule.
-9. No single key but Ctrl-C loses an unsaved flake of more than three rings.
+9. No single key but Ctrl-C loses an unsaved flake of more than three rings, however long or often I
+   press it.
 10. A flake that I save and open again is the same flake: every cell, in the tint that it froze in.
 11. Looking through the album never changes my own flake, or any file.
 12. Whatever a file holds, any flake that I'm shown is sixfold.
@@ -53,6 +54,8 @@
   includes ? even when all the keys are listed, and an arrow at the album's end. A key that does
   nothing in the album leaves it standing, as Enter does on a refused file. While it stands, it
   covers any news of a save.
+- Only y answers a question. The key that asked it asks again, for a fresh four seconds. With no
+  question standing y does nothing, and it isn't among the listed keys.
 - In any window of at least 30 columns by 8 rows, "q quit" is listed and no key's entry is cut
   short. The list never takes room from the flake. The status line can be cut short.
 - The weather can be nudged during a pause.

@@ -173,13 +173,13 @@ pub fn App.mark_save_in_doubt(edit self) { @is_save_in_doubt = true }
 // Whether the flake can be given up without a save.
 pub fn App.can_be_spared(self) -> Bool { @crystal.reach <= expendable_rings or @is_saved }
 
-// Returns whether to go ahead. If that would lose unsaved work, the first request only raises a
-// question, and the same request has to come again while that stands.
+// Returns whether to go ahead. If that would lose unsaved work, it raises a question instead, even
+// if that one is standing already, since a key that's held down repeats.
 pub fn App.request(edit self, discard: Discard) -> Bool {
-  claim result == (@crystal.reach <= 3 or @is_saved or old @question == discard)
+  claim result == (@crystal.reach <= 3 or @is_saved)
   claim if result { @question is none } else { @question == discard }
 
-  if @can_be_spared() or @question == discard {
+  if @can_be_spared() {
     @question = none
     return true
   }

@@ -39,7 +39,7 @@ fn strokes_on_terminal() -> Map<(Int, Int), tui.Style> {
   Stdin.after(1s, "f")
   Stdin.after(4s, "\x1b[B")
   Stdin.after(8s, "\x1b[C")
-  Stdin.after(12s, "qq")
+  Stdin.after(12s, "qy")
   expect main() == 0
   read_strokes(last_screen(), 39, 11)
 }
@@ -79,7 +79,7 @@ test "with 16 colors, the strokes can be seen after one nudge warmer" {
   run_as_written()
   Env.vars["TERM"] = "xterm"
   Stdin.after(1s, "f\x1b[C")
-  Stdin.after(8s, "qq")
+  Stdin.after(8s, "qy")
   expect main() == 0
 
   strokes = read_strokes(last_screen(), 39, 11)
@@ -97,7 +97,7 @@ test "in any weather, every character in every frame differs from its background
   weather = Weather { humidity: each(Humidity.all), temperature: each(Temperature.all) }
   Stdin.after(100ms, keys_for(weather) + "nf")
   Stdin.after(3s, "v")
-  Stdin.after(6s, "qq")
+  Stdin.after(6s, "qy")
   expect main() == 0
 
   var terminal = tui.Pane.new(80, 24, 0), seen = Set<Char>()
@@ -155,9 +155,9 @@ test "quitting saves nothing" {
   expect Fs.files.is_empty()
 }
 
-test "an unsaved flake outlasts stray keys, but not a second q or one Ctrl-C" {
+test "an unsaved flake outlasts stray keys, but not q and y, or one Ctrl-C" {
   run_as_written()
-  (keys, code) = each(("qq", 0), ("\x03", 130), ("n\x03", 130))
+  (keys, code) = each(("qy", 0), ("\x03", 130), ("n\x03", 130))
   start = Clock.monotonic()
   Stdin.after(1s, "f")
   Stdin.after(10s, "q")

@@ -35,11 +35,13 @@ pub fn show(edit app: App, support: ColorSupport) {
     keeps_ice(old app.crystal, app.crystal)
   }
 
-  claim before App.open(_, _) { ui.is_pressed(:enter) returned true }
+  claim before App.open(_, _) {
+    ui.is_pressed(:enter) returned true or says_yes(old app, :open)
+  }
 
   // With looping off, nothing is saved or started again without its key. Only l turns looping on.
   claim before App.start_again(_, _) {
-    ui.is_pressed(:char('n')) returned true or may_loop(old app)
+    ui.is_pressed(:char('n')) returned true or says_yes(old app, :start_again) or may_loop(old app)
   }
 
   claim before album.save(_, _) { ui.is_pressed(:char('s')) returned true or may_loop(old app) }
@@ -93,7 +95,7 @@ pub fn show(edit app: App, support: ColorSupport) {
 
   was_in_album = app.album is not none
   if was_in_album { handle_album_keys(edit app) } else { handle_keys(edit app) }
-  if ui.is_pressed(:char('q')) and app.request(:quit) { ui.quit() }
+  if goes_ahead(edit app, :char('q'), :quit) { ui.quit() }
 
   // Each notice has a timer of its own, even if it has the same words as the last.
   if app.notice is not none and ui.after("notice {app.notice_count}", notice_time) {
@@ -164,9 +166,7 @@ fn handle_keys(edit app: App) {
   }
 
   if take_key(edit app, :char('?')) { app.page_turns += 1 }
-  if ui.is_pressed(:char('n')) and app.request(:start_again) {
-    app.start_again(crystal.fresh_seed())
-  }
+  if goes_ahead(edit app, :char('n'), :start_again) { app.start_again(crystal.fresh_seed()) }
 }
 
 fn handle_album_keys(edit app: App) {
@@ -183,9 +183,15 @@ fn handle_album_keys(edit app: App) {
     app.restart_wait()
   }
 
-  if ui.is_pressed(:enter) and app.album?.flake is some(flake) and app.request(:open) {
-    app.open(flake)
-  }
+  opens = app.album?.flake is not none and goes_ahead(edit app, :enter, :open)
+  if opens and app.album?.flake is some(flake) { app.open(flake) }
+}
+
+// Whether to give up the flake now, because this key was pressed and has nothing to ask, or because
+// y has answered its question.
+fn goes_ahead(edit app: App, key: Key, discard: Discard) -> Bool {
+  if ui.is_pressed(key) { return app.request(discard) }
+  app.question == discard and take_key(edit app, :char('y'))
 }
 
 // Whether this key was pressed. If it was, that withdraws any question.
@@ -394,9 +400,9 @@ fn key_row(keys: [Entry]) -> Text { keys.map(((key, action)) => "{key} {action}"
 fn show_sky(scene: Scene) { ui.canvas((edit frame) => sky.paint(edit frame, scene)) }
 
 table question_about(discard: Discard) -> Str {
-  :start_again => "Unsaved flake: n again discards it"
-  :open        => "Unsaved flake: Enter again discards it"
-  :quit        => "Unsaved flake: q again quits"
+  :start_again => "Unsaved flake: y discards it"
+  :open        => "Unsaved flake: y replaces it"
+  :quit        => "Unsaved flake: y quits"
 }
 
 fn status(app: App, room: Size) -> Text {

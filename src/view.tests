@@ -301,7 +301,7 @@ test "n grows a different flake each time" {
   var window = Window.new(80, 24), flakes = Set<Text>()
   _ = window.press("f")
   for _ in 0..4 {
-    _ = window.press("nn")
+    _ = window.press("ny")
     for _ in 0..300 { window.app.tick(11) }
     flakes.add(sketch.text(window.app.crystal))
   }
@@ -309,9 +309,9 @@ test "n grows a different flake each time" {
   expect flakes.size > 1
 }
 
-const asks_to_discard = "Unsaved flake: n again discards it"
-const asks_to_open = "Unsaved flake: Enter again discards it"
-const asks_to_quit = "Unsaved flake: q again quits"
+const asks_to_discard = "Unsaved flake: y discards it"
+const asks_to_open = "Unsaved flake: y replaces it"
+const asks_to_quit = "Unsaved flake: y quits"
 
 fn paused_at(rings: Size) -> Window {
   var window = Window.new(80, 24)
@@ -330,7 +330,7 @@ test "n asks before it discards an unsaved flake" {
   screen = window.press("nvn")
   expect screen.contains("~ ~ ~") and screen.contains(asks_to_discard)
   expect window.flake(80, 24) == flake
-  expect window.press("n").contains("Growing") and window.app.crystal.reach == 0
+  expect window.press("y").contains("Growing") and window.app.crystal.reach == 0
   _ = window.press("q")
   expect window.session.has_quit()
 }
@@ -345,11 +345,12 @@ test "q asks before it quits, unless a save holds all of the flake" {
     window.skip_to(6)
   }
 
+  screen = window.press("q")
   if save_fails or gains_ice {
-    expect window.press("q").contains(asks_to_quit) and not window.session.has_quit()
+    expect screen.contains(asks_to_quit) and not window.session.has_quit()
+    _ = window.press("y")
   }
 
-  _ = window.press("q")
   expect window.session.has_quit()
 }
 
@@ -393,7 +394,7 @@ test "a question that's asked afresh has four seconds of its own" {
   var window = paused_at(5)
   _ = window.press("n")
   window.wait(3s)
-  _ = window.press(each("vn", "qn"))
+  _ = window.press(each("n", "vn", "qn"))
   window.wait(3900ms)
   expect window.text().contains(asks_to_discard)
   window.wait(100ms)
@@ -404,18 +405,49 @@ test "a question lapses even if no frame is drawn meanwhile" {
   var window = paused_at(5)
   _ = window.press("n")
   window.session.advance(5s)
-  expect window.press("n").contains(asks_to_discard) and window.app.crystal.reach == 5
+  expect window.press("y").contains("Paused") and window.app.crystal.reach == 5
 }
 
-test "holding n, q or Enter down doesn't lose an unsaved flake" {
+test "y does nothing unless a question is standing, and answers only the latest" {
+  var window = paused_at(6)
+  screen = window.text()
+  expect window.press("y") == screen
+  _ = window.press("n")
+  window.wait(5s)
+  expect window.press("y") == screen
+  expect window.press("nvy").contains("~ ~ ~") and window.app.crystal.reach == 6
+
+  _ = window.press("qny")
+  expect window.app.crystal.reach == 0 and not window.session.has_quit()
+}
+
+test "each question is shown whole at 30x8" {
   put_save(1)
-  (first_keys, key) = each(("", "n"), ("", "q"), ("a", enter))
+  var window = paused_at(6)
+  _ = window.resize(30, 8)
+  for (keys, words) in [("n", asks_to_discard), ("q", asks_to_quit), ("a\r", asks_to_open)] {
+    expect window.status_after(keys) == words
+  }
+}
+
+test "holding n, q or Enter down only asks, until y answers" {
+  put_save(1)
+  (first_keys, key, words) =
+    each(("", "n", asks_to_discard), ("", "q", asks_to_quit), ("a", enter, asks_to_open))
   var window = paused_at(6)
   flake = tints_of(window.app.crystal)
   _ = window.press(first_keys)
   window.hold(key, 6s)
   expect not window.session.has_quit() and window.app.crystal.reach == 6
-  expect tints_of(window.app.crystal) == flake and window.status_line().starts_with("Unsaved flake")
+  expect tints_of(window.app.crystal) == flake and window.status_line() == words
+
+  window.wait(3s)
+  status = window.status_after("y")
+  match key {
+    "n" => expect status.starts_with("Growing") and window.app.crystal.reach == 0
+    "q" => expect window.session.has_quit()
+    else => expect status == "Paused" and window.app.crystal.reach == 1
+  }
 }
 
 test "no single key loses an unsaved flake, however often it's pressed" {
@@ -652,9 +684,9 @@ const waits: List<Duration> = [100ms, 2s, 3900ms, 4s]
 type HarmlessKeyNumber = Int where 0 <= it < 9
 type WaitNumber = Int where 0 <= it < 4
 type FirstRings = Int where 3 <= it <= 5
-type Move = n | q | save(works: Bool) | press(HarmlessKeyNumber) | wait(WaitNumber)
+type Move = n | q | y | save(works: Bool) | press(HarmlessKeyNumber) | wait(WaitNumber)
 
-test "an unsaved flake of more than three rings goes only at the same key twice in four seconds" (
+test "an unsaved flake of more than three rings goes only at y, within four seconds of a question" (
   rings: FirstRings,
   is_fast: Bool,
   moves: [Move; 14],
@@ -664,14 +696,18 @@ test "an unsaved flake of more than three rings goes only at the same key twice 
   window.app.is_fast = is_fast
   for move in moves {
     ice = ice_of(window.app.crystal)
-    var goes_ahead = false
+    var answered: Text? = none  // the question that's answered, or that had no need to be asked
     match move {
       :n | :q => {
         words = if move is :n { asks_to_discard } else { asks_to_quit }
-        goes_ahead = window.app.crystal.reach <= 3 or ice == saved_ice or question == words
-        question = if goes_ahead { none } else { words }
+        question = words
+        if window.app.crystal.reach <= 3 or ice == saved_ice { answered = question.take() }
         age = 0s
         _ = window.press(if move is :n { "n" } else { "q" })
+      }
+      :y => {
+        answered = question.take()
+        _ = window.press("y")
       }
       :save(works) => {
         if works { saved_ice = ice } else { Disk.draft_in_turn.answer_next(:failed(:full)) }
@@ -689,9 +725,9 @@ test "an unsaved flake of more than three rings goes only at the same key twice 
       }
     }
 
-    expect window.session.has_quit() == (goes_ahead and move is :q)
+    expect window.session.has_quit() == (answered == asks_to_quit)
     if window.session.has_quit() { return }
-    if goes_ahead {
+    if answered == asks_to_discard {
       expect window.app.crystal.reach == 0
       saved_ice = []
     } else {
@@ -887,7 +923,7 @@ test "q in the album asks about my own flake" {
   expect window.status_after("aq") == asks_to_quit and not window.session.has_quit()
   expect window.status_after("n") == asks_to_quit
   expect window.status_after(right) == "snowflake-1.txt (1 of 1)"
-  _ = window.press("qq")
+  _ = window.press("qy")
   expect window.session.has_quit()
 }
 
@@ -955,7 +991,7 @@ test "Enter asks before it discards an unsaved flake, and the opened one counts 
   window.wait(4s)
   expect window.status_line() == "snowflake-1.txt (1 of 2)"
   expect window.status_after(enter) == asks_to_open and window.app.crystal.reach == 5
-  expect window.status_after(enter) == "Paused" and window.app.crystal.reach == 1
+  expect window.status_after("y") == "Paused" and window.app.crystal.reach == 1
   _ = window.press("q")
   expect window.session.has_quit()
 }
@@ -1051,9 +1087,9 @@ test "from 30x8 up, the album always lists q, cuts nothing short, and ? goes rou
   }
 }
 
-type AlbumKeyNumber = Int where 0 <= it < 12
+type AlbumKeyNumber = Int where 0 <= it < 14
 
-test "whatever is pressed in the album, no file changes, and only Enter twice takes my flake" (
+test "whatever is pressed in the album, no file changes, and only Enter and y take my flake" (
   is_paused: Bool,
   presses: [(AlbumKeyNumber, Bool); 12],
 ) {
@@ -1067,10 +1103,10 @@ test "whatever is pressed in the album, no file changes, and only Enter twice ta
   flake = cells_of(window.app.crystal)
   _ = window.press("a")
   for (key_number, then_waits) in presses {
-    key = [enter, enter, left, left, right, "?", up, down, " ", "n", "s", "f"][key_number]
+    key = [enter, enter, "y", "y", left, left, right, "?", up, down, " ", "n", "s", "f"][key_number]
     status = window.status_after(key)
     expect Fs.files == files
-    if key == enter and is_asking {
+    if key == "y" and is_asking {
       expect status == "Paused" and window.app.crystal.reach == 1
       return
     }
@@ -1286,7 +1322,7 @@ test "after a failed save that left its file, looping waits for a key or for new
   window.expect_to_stay(30s)
   expect window.status_line() == stays_grown
 
-  match each("s", "nn", "more room") {
+  match each("s", "ny", "more room") {
     "more room" => {
       _ = window.resize(80, 12)
       window.skip_to(5)
