@@ -623,6 +623,18 @@ test "s saves the weather and the bands too" {
   expect io.read_text("snowflake-1.txt") == example_save
 }
 
+test "holding s down saves a flake once" {
+  var window = paused_at(6)
+  window.hold("s", 2s)
+  expect io.list_names(".") == ["snowflake-1.txt"]
+  expect window.status_line() == "Already in snowflake-1.txt"
+  expect window.status_after("{right}s") == "Saved snowflake-2.txt"
+  io.remove("snowflake-2.txt")
+  expect window.status_after("s") == "Saved snowflake-2.txt"
+  expect window.status_after("a{enter}s") == "Saved snowflake-3.txt"
+  expect window.status_after("s") == "Already in snowflake-3.txt"
+}
+
 test "a save that fails says why, and the flake grows on" {
   var window = Window.new(80, 24)
   Fs.free_bytes = 0
