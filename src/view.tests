@@ -635,6 +635,47 @@ test "holding s down saves a flake once" {
   expect window.status_after("s") == "Already in snowflake-3.txt"
 }
 
+// What can happen to a flake, or to the file that it was last saved to, between two presses of s.
+type Meanwhile = nothing | warmer | colder | new_ice | new_speck | opened | deleted | edited
+
+test "s makes a file exactly when the flake's last save doesn't hold what it would write" (
+  changes: [Meanwhile; 8],
+) {
+  put_save(99, save_format.text(App.new(1).crystal, Weather {}))
+  var window = Window.new(40, 12), last_name: Text? = none
+  for change in changes {
+    match change {
+      :nothing => {}
+      :warmer => _ = window.press(right)
+      :colder => _ = window.press(left)
+      :new_ice => {
+        window.app.is_paused = false
+        window.skip_to(window.app.crystal.reach + 1)
+      }
+      :new_speck | :opened => {
+        _ = window.press(if change is :opened { "a{enter}" } else { "n" })
+        last_name = none
+      }
+      :deleted => if last_name is some(name) { io.remove("./{name}") }
+      :edited => if last_name is some(name) { io.append_lines("./{name}", "\n") }
+    }
+
+    text = save_format.text(window.app.crystal, window.app.weather)
+    var files = copy Fs.files
+    status = window.status_after("s")
+    if last_name is some(name) and files.get(name) is some(held) and held == text.bytes {
+      expect status == "Already in {name}"
+    } else {
+      name = status.strip_prefix("Saved ") else panic("it says {status}")
+      expect not files.has(name)
+      files[name] = copy text.bytes
+      last_name = name
+    }
+
+    expect Fs.files == files and window.app.is_saved
+  }
+}
+
 test "a save that fails says why, and the flake grows on" {
   var window = Window.new(80, 24)
   Fs.free_bytes = 0
