@@ -66,6 +66,8 @@
 - A brief band can be as little as one cell on each arm, or lie on the side branches alone.
 - A save takes the first free number. If it fails, the status line says why for four seconds, and
   the flake carries on.
+- s says "Already in snowflake-1.txt" only of the file that this flake was last saved to, and only
+  if that can be read and is byte for byte what s would write. A save that failed doesn't count.
 - A file opens only if it's byte for byte what s writes, or used to write, for some flake that's in
   one piece and has ice at its center. So other line endings, a space at a line's end or a legend
   out of order get it refused.

@@ -4,30 +4,50 @@ import ./crystal { Crystal }
 import ./save_format { SavedFlake }
 import ./weather { Weather }
 
-// Saves the flake under the first of snowflake-1.txt, snowflake-2.txt and so on that's free, and
-// returns that name. A save can fail after its file has appeared, as when the folder can't be
-// synced, so a failure has `may_be_partly_done` unless it's known to have left none.
-pub fn save(crystal: Crystal, weather: Weather) -> Text {
-  // What's written is this flake's text, and a save that wrote nothing isn't a success.
+// The file that holds a flake, and whether this save made it.
+pub data Save { name: Text, is_new: Bool }
+
+// Saves the flake under the first of snowflake-1.txt, snowflake-2.txt and so on that's free, unless
+// the file that it was last saved to still holds it. A save can fail after its file has appeared,
+// as when the folder can't be synced, so a failure has `may_be_partly_done` unless it's known to
+// have left none.
+pub fn save(crystal: Crystal, weather: Weather, last_name: Text? = none) -> Save {
+  // What's written is this flake's text, and a save works only by writing that or by finding it.
   claim before io.save_new(_, contents) { contents == save_format.text(crystal, weather).bytes }
-  claim if succeeds { io.save_new returned _ }
+  claim if succeeds {
+    if result.is_new {
+      io.save_new returned _
+    } else {
+      io.save_new never called
+        and last_name == result.name
+        and any read_file(name) returned contents {
+          name == result.name and contents == save_format.text(crystal, weather).bytes
+        }
+    }
+  }
 
   text = save_format.text(crystal, weather)
+  if last_name is some(name) and holds(name, text) == true { return Save { name, is_new: false } }
+
   var number = 0
   loop {
     number += 1
     name = "snowflake-{number}.txt"
     io.save_new("./{name}", text) catch e {
       if e.reason is :exists { continue }
-      fail io.Error { ..e, may_be_partly_done: may_hold(name, text) }
+      fail io.Error { ..e, may_be_partly_done: holds(name, text) != false }
     }
 
-    return name
+    return Save { name, is_new: true }
   }
 }
 
-fn may_hold(name: Str, text: Str) -> Bool {
-  contents = read_file(name) catch e { return e.reason is not :missing }
+// Whether this file holds just this text, or none if there's no telling.
+fn holds(name: Str, text: Str) -> Bool? {
+  contents = read_file(name) catch e {
+    return if e.reason is :missing { false } else { none }
+  }
+
   contents == text.bytes
 }
 

@@ -7,8 +7,8 @@ with Fs, Disk, FileInfo, FileControl = FakeDisk.new()
 test "each save gets a name of its own, and leaves other files alone" {
   io.save("snowflake-2.txt", "mine")
   (small, large) = (grown(2, Weather {}), grown(6, Weather {}))
-  expect save(small, Weather {}) == "snowflake-1.txt"
-  expect save(large, Weather {}) == "snowflake-3.txt"
+  expect save(small, Weather {}).name == "snowflake-1.txt"
+  expect save(large, Weather {}).name == "snowflake-3.txt"
 
   expect io.read_text("snowflake-1.txt") == save_format.text(small, Weather {})
   expect io.read_text("snowflake-2.txt") == "mine"
@@ -17,7 +17,7 @@ test "each save gets a name of its own, and leaves other files alone" {
 
 test "flakes that are saved at the same time each get a file" {
   crystals = [1, 2, 3].map(reach => grown(reach, Weather {}))
-  names = tasks.map(crystals, crystal => save(crystal, Weather {}))
+  names = tasks.map(crystals, crystal => save(crystal, Weather {}).name)
   expect names.sorted() == ["snowflake-1.txt", "snowflake-2.txt", "snowflake-3.txt"]
   for at, name in names {
     expect io.read_text("./{name}") == save_format.text(crystals[at], Weather {})
@@ -26,7 +26,7 @@ test "flakes that are saved at the same time each get a file" {
 
 test "a folder's name isn't free either" {
   io.make_folders("snowflake-1.txt")
-  expect save(grown(2, Weather {}), Weather {}) == "snowflake-2.txt"
+  expect save(grown(2, Weather {}), Weather {}).name == "snowflake-2.txt"
 }
 
 test "a full disk is a failure, and leaves no file" {

@@ -48,8 +48,9 @@ pub type App {
   pub readonly ticks: Size = 0,       // leaving out those that were paused
   pub notice: Text? = none,           // news for the watcher, which the screen clears after a while
   pub readonly notice_count: Size = 0,
-  pub readonly is_saved: Bool = false,          // whether a save holds all of the crystal's ice
+  pub readonly is_saved: Bool = false,  // whether a save holds all of the crystal's ice
   pub readonly is_save_in_doubt: Bool = false,  // whether one that failed may hold it all the same
+  pub readonly last_save: Text? = none,  // the name of the file that this flake was last saved to
   pub readonly is_from_file: Bool = false,
   pub readonly has_grown_to_edge: Bool = false,  // whether its last ring filled the window then
   pub readonly question: Discard? = none,        // what the watcher is being asked to confirm
@@ -166,7 +167,10 @@ pub fn App.announce(edit self, take notice: Text) {
   @notice_count += 1
 }
 
-pub fn App.mark_saved(edit self) { @is_saved = true }
+pub fn App.mark_saved(edit self, name: Str) {
+  @is_saved = true
+  @last_save = name
+}
 
 pub fn App.mark_save_in_doubt(edit self) { @is_save_in_doubt = true }
 
@@ -202,6 +206,7 @@ pub fn App.start_again(edit self, seed: u64) {
   @band = :formed
   @is_saved = false
   @is_save_in_doubt = false
+  @last_save = none
   @is_from_file = false
   @has_grown_to_edge = false
   @is_paused = false
@@ -241,6 +246,7 @@ pub fn App.open(edit self, take flake: SavedFlake) {
   @band = :formed
   @is_saved = true
   @is_save_in_doubt = false
+  @last_save = none
   @is_from_file = true
   @has_grown_to_edge = false
   @is_paused = true

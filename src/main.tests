@@ -181,8 +181,8 @@ test "a flake outlasts a terminal that shrinks to nothing and comes back" {
   Stdin.after(19s, "q")
   expect main() == 0
 
-  before = io.read_text("snowflake-1.txt")
-  expect before.lines().size >= 9 and io.read_text("snowflake-2.txt") == before
+  expect io.read_text("snowflake-1.txt").lines().size >= 9
+  expect last_screen().text().contains("Already in snowflake-1.txt") and Fs.files.size == 1
 }
 
 test "a flake that one run saves reaches the next run's terminal in the same tints" {

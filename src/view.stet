@@ -44,7 +44,7 @@ pub fn show(edit app: App, support: ColorSupport) {
     ui.is_pressed(:char('n')) returned true or says_yes(old app, :start_again) or may_loop(old app)
   }
 
-  claim before album.save(_, _) { ui.is_pressed(:char('s')) returned true or may_loop(old app) }
+  claim before album.save(_, _, _) { ui.is_pressed(:char('s')) returned true or may_loop(old app) }
   claim app.is_looping == old app.is_looping or ui.is_pressed(:char('l')) returned true
 
   // A flake stays saved until it gains ice or is replaced, and meanwhile only s saves it again.
@@ -52,7 +52,7 @@ pub fn show(edit app: App, support: ColorSupport) {
     app.is_saved or gains_ice(old app.crystal, app.crystal)
   }
 
-  claim before album.save(crystal, _) {
+  claim before album.save(crystal, _, _) {
     ui.is_pressed(:char('s')) returned true
       or not old app.is_saved
       or gains_ice(old app.crystal, crystal)
@@ -84,7 +84,10 @@ pub fn show(edit app: App, support: ColorSupport) {
   }
 
   // A flake counts as saved only if a save of it worked or it was opened, and until it gains ice.
-  claim before App.mark_saved(marked) { album.save(marked.crystal, marked.weather) returned _ }
+  claim before App.mark_saved(marked, _) {
+    album.save(marked.crystal, marked.weather, _) returned _
+  }
+
   claim if app.is_saved and App.mark_saved never called and App.open never called {
     old app.is_saved and not gains_ice(old app.crystal, app.crystal)
   }
@@ -212,7 +215,7 @@ fn run_loop(edit app: App, room: Size) {
   }
 
   // Looping saves no ice that a file may already hold, and no flake of three rings or fewer.
-  claim before album.save(crystal, weather) {
+  claim before album.save(crystal, weather, _) {
     identical(crystal, old app.crystal)
       and weather == old app.weather
       and crystal.reach > 3
@@ -252,14 +255,14 @@ fn run_loop(edit app: App, room: Size) {
 // Saves the flake, and says how that went. A failure leaves out the file's name, so that its reason
 // fits a narrow window.
 fn save(edit app: App) {
-  name = album.save(app.crystal, app.weather) catch e {
+  saved = album.save(app.crystal, app.weather, app.last_save) catch e {
     if e.may_be_partly_done { app.mark_save_in_doubt() }
     app.announce("Not saved: {e.reason}")
     return
   }
 
-  app.mark_saved()
-  app.announce("Saved {name}")
+  app.mark_saved(saved.name)
+  app.announce(if saved.is_new { "Saved {saved.name}" } else { "Already in {saved.name}" })
 }
 
 fn enter_album(edit app: App) {

@@ -714,6 +714,8 @@ test "how each save went is shown in full for four seconds, whatever came before
 ) {
   var window = Window.new(columns, 8), saved_count = 0
   for (number, ticks) in saves {
+    // With a new weather, there's something new to save.
+    _ = window.press(right)
     news = if disk_answers[number] is some(reason) {
       Disk.draft_in_turn.answer_next(:failed(reason))
       "Not saved: {reason}"
