@@ -1,9 +1,11 @@
 // These tests run the real main on a fake terminal. Time is simulated, so waiting takes no time.
+import sim
 import sockets { FakeSignals }
 import system { FakeDisk, FakeEnv, FakeLog, FakeStdin, FakeStdout }
+import tasks
 import unix { FakeTerminal }
 import extra/tui
-import ./flakes { arm_bands, keys_for, read_strokes }
+import ./flakes { arm_bands, ice_of, in_ascii, keys_for, read_drawing, read_strokes }
 import ./palette { tint }
 import ./save_format
 import ./weather { Humidity, Temperature, Weather }
@@ -28,7 +30,7 @@ test "q quits, and the terminal is put back" {
 fn last_screen() -> tui.Frame {
   // Leaving the full screen would clear it.
   (drawn, _) = Stdout.out.cut_bytes("\x1b[?1049l")
-  var terminal = tui.Pane.new(80, 24, 0)
+  var terminal = tui.Pane.new(Terminal.columns, Terminal.rows, 0)
   _ = terminal.push(drawn)
   terminal.frame(0)
 }
@@ -227,4 +229,68 @@ test "the terminal is put back after SIGTERM" {
 test "it says so if there's no terminal" {
   Terminal.attached = false
   expect main() == 1 and Log.lines.any(line => line.contains("can't use the terminal"))
+}
+
+// A terminal that takes output at this rate for a while, and at once at other times.
+type SlowLink { bytes_per_second: Size, from: MonotonicTime, until: MonotonicTime }
+
+SlowLink is Stdout {
+  forward write, flush
+
+  fn write_unbuffered(self, data: [u8], more_ms: Int) -> Stdout.write_unbuffered {
+    now = Clock.monotonic()
+    if @from <= now < @until {
+      needed = if @bytes_per_second == 0 { forever } else { 1s * data.size / @bytes_per_second }
+      _ = tasks.uncanceled(forever, () => tasks.sleep(min(needed, @until - now)))
+    }
+
+    Stdout.write_unbuffered(data, more_ms)
+  }
+}
+
+// Runs the program in 24-bit color, on a terminal that's slow between these times.
+fn run_on_link(bytes_per_second: Size, from: Duration, until: Duration) -> u8 {
+  run_as_written()
+  sim.set_max_delay(0ms)
+  Env.vars["TERM"] = "xterm-256color"
+  Env.vars["COLORTERM"] = "truecolor"
+  now = Clock.monotonic()
+  with Stdout = SlowLink { bytes_per_second, from: now + from, until: now + until } { main() }
+}
+
+// Grows six rings or more at 200x56. From the seventh second to the nineteenth, the vapor is shown
+// and the terminal takes 10 KB a second. Two seconds later the program is stopped.
+fn run_on_slow_link() {
+  (Terminal.columns, Terminal.rows) = (200, 56)
+  Stdin.after(1s, "f")
+  Stdin.after(7s, "fv")
+  Stdin.after(21s, "\x03")
+  expect run_on_link(10_000, 7s, 19s) == 130
+}
+
+fn first_save() -> save_format.SavedFlake {
+  save_format.parse(io.read_text("snowflake-1.txt"), 1) else panic("it was refused")
+}
+
+test "on a slow link, y answers a question after two seconds, but not after six" {
+  set_time_limit(120s)
+  gap = each(6s, 2s)
+  Stdin.after(12s, "n")
+  Stdin.after(12s + gap, "ys")
+  run_on_slow_link()
+  reach = first_save().crystal.reach
+  expect if gap == 2s { reach == 0 } else { reach >= 6 }
+}
+
+test "on a slow link, a held weather leaves its band, and the picture catches up" {
+  set_time_limit(120s)
+  Stdin.after(12s, "\x1b[C")
+  Stdin.after(15500ms, "\x1b[Ds ")
+  run_on_slow_link()
+  expect io.read_text("snowflake-1.txt").contains("\nb 90% -11C\n")
+
+  crystal = first_save().crystal
+  screen = in_ascii(last_screen().text())
+  expect screen.contains("Paused")
+  expect read_drawing(screen.replace("at -", "at  "), 99, 27).keys() == ice_of(crystal)
 }
