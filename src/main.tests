@@ -1,4 +1,5 @@
 // These tests run the real main on a fake terminal. Time is simulated, so waiting takes no time.
+import clock { FakeRandom }
 import sim
 import sockets { FakeSignals }
 import system { FakeDisk, FakeEnv, FakeLog, FakeStdin, FakeStdout }
@@ -293,4 +294,55 @@ test "on a slow link, a held weather leaves its band, and the picture catches up
   screen = in_ascii(last_screen().text())
   expect screen.contains("Paused")
   expect read_drawing(screen.replace("at -", "at  "), 99, 27).keys() == ice_of(crystal)
+}
+
+const link_speeds: List<Size> = [0, 30, 1000, 10_000]
+const link_keys: List<Text> = ["n", "y", "s", "\x1b[C", "\x1b[A", " ", "v", "f", "a", "\r", "\x0c"]
+
+type SpeedNumber = Int where 0 <= it < 4
+type KeyNumber = Int where 0 <= it < 11
+type Seconds = Int where 0 <= it <= 5
+type SmallColumns = Int where 20 <= it <= 50
+type SmallRows = Int where 8 <= it <= 16
+type Act = press(KeyNumber) | resize(SmallColumns, SmallRows)
+
+// What the folder holds and the terminal shows after these acts, each after its wait. The terminal
+// is slow from that second until just after the last act.
+fn outcome_of(
+  acts: [(Seconds, Act)],
+  bytes_per_second: Size,
+  slow_from: Duration?,
+) -> (Map<Text, List<u8>>, List<List<tui.Run>>) {
+  Fs.files.clear()
+  Stdout.out.clear()
+  (Terminal.columns, Terminal.rows) = (40, 16)
+  Stdin.after(0s, "f")
+
+  // No two things happen at the same moment, so their order isn't left to chance.
+  var time = 4s
+  for (seconds, act) in acts {
+    time += 1s * seconds + 7ms
+    match act {
+      :press(number) => Stdin.after(time, link_keys[number])
+      :resize(columns, rows) => Terminal.after(time, columns, rows)
+    }
+  }
+
+  Stdin.after(time + 10ms, "s")
+  Stdin.after(time + 220ms, "\x03")
+  until = time + 15ms
+  with Random = FakeRandom.new() {
+    expect run_on_link(bytes_per_second, slow_from else until, until) == 130
+  }
+
+  (copy Fs.files, last_screen().runs())
+}
+
+test "however slow the terminal is, keys do just the same, and its picture catches up" (
+  acts: [(Seconds, Act); 8],
+  speed: SpeedNumber,
+  slow_from: Seconds,
+) {
+  set_time_limit(120s)
+  expect outcome_of(acts, link_speeds[speed], 1s * slow_from) == outcome_of(acts, 0, none)
 }
