@@ -23,8 +23,8 @@
 6. Left alone, a speck fills the window in a few minutes, in any weather.
 7. Saving gives me the whole flake, and never overwrites a file.
 8. Any weather that I change to, and hold for three seconds of growing, leaves a band on all six
-   arms, unless the flake was drawn by hand and can't grow in it. Hurried or not, a cell freezes by
-   the same growth rule.
+   arms, on a slow link too, unless the flake was drawn by hand and can't grow in it. Hurried or
+   not, a cell freezes by the same growth rule.
 9. No single key but Ctrl-C loses an unsaved flake of more than three rings, however long or often I
    press it.
 10. A flake that I save and open again is the same flake: every cell, in the tint that it froze in.

@@ -346,3 +346,40 @@ test "however slow the terminal is, keys do just the same, and its picture catch
   set_time_limit(120s)
   expect outcome_of(acts, link_speeds[speed], 1s * slow_from) == outcome_of(acts, 0, none)
 }
+
+test "a terminal that keeps up is sent just what the library draws" {
+  run_as_written()
+  sim.set_max_delay(0ms)
+  Env.vars["TERM"] = "xterm"
+  (variable, value) = each(
+    ("TERM", "xterm"),
+    ("TERM", "xterm-256color"),
+    ("COLORTERM", "truecolor"),
+    ("NO_COLOR", "1"),
+  )
+  Env.vars[variable] = value
+
+  var outputs = List<List<u8>>()
+  for is_direct in [true, false] {
+    Stdin.after(50ms, "f")
+    Stdin.after(2050ms, "v")
+    Stdin.after(3050ms, "\x03")
+    var app = App.new(1)
+    if is_direct {
+      support = terminal.palette(:output)
+      _ = terminal.full_screen(time_to_stop, screen => with ScreenIo = screen.io() {
+        ui.run(edit app, ui.Options { uses_mouse: false }, (edit draft, edit provider) => {
+          with ui.View = edit provider { view.show(edit draft, support) }
+        })
+      })
+    } else {
+      _ = run_on_screen(edit app)
+    }
+
+    // Run directly, the library turns bracketed paste off once more than it needs to.
+    outputs.push(Stdout.out.replace("\x1b[?2004l", ""))
+    Stdout.out.clear()
+  }
+
+  expect outputs[0] == outputs[1]
+}

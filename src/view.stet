@@ -24,7 +24,7 @@ const question_time = 4s
 const time_before_next = 10s
 
 // A weather that's held this long is hurried into a band, well inside the three seconds that are
-// promised. This isn't counted in ticks, since a slow terminal or a huge window misses some.
+// promised. This isn't counted in ticks, since a huge window misses some.
 const time_before_hurry = 1500ms
 
 // This runs again after every key or timer, so change the state only inside a handler, such as

@@ -550,7 +550,7 @@ data Spell {
   ticks_before: TicksLeftAlone,
   arrow: ArrowNumber,
   interruption: Interruption?,  // before each half second of growing
-  is_terminal_slow: Bool,       // so that it shows only two frames a second
+  is_busy: Bool,                // so that it draws only two frames a second
 }
 
 // Keeps the flake from growing for a while.
@@ -593,7 +593,7 @@ test "any weather that's held for three seconds of growing leaves a band" (
     ice_before = window.ice_in(weather).size
     for _ in 0..6 {
       if spell.interruption is some(interruption) { window.interrupt(interruption) }
-      window.wait(500ms, frame_time: if spell.is_terminal_slow { 500ms } else { tick_period })
+      window.wait(500ms, frame_time: if spell.is_busy { 500ms } else { tick_period })
     }
 
     expect window.ice_in(weather).size >= ice_before + 6
@@ -1268,7 +1268,7 @@ test "looping saves a fully grown flake after ten seconds, and starts a speck in
   expect window.status_line() == "Growing {weather.habit()}, fast, looping"
 }
 
-test "the ten seconds are the same at the usual speed, and on a slow terminal" {
+test "the ten seconds are the same at the usual speed, and with few frames" {
   var window = fully_grown("l")
   window.wait(9500ms, frame_time: each(tick_period, 500ms))
   window.expect_speck_after(500ms)

@@ -1,7 +1,7 @@
 #!/usr/bin/env python3
 # Runs the built program, PROGRAM, on real terminals that take its output slowly or not at all, and
 # checks that keys still act when they're pressed. The cases run side by side.
-import fcntl, os, pty, select, struct, subprocess, termios, time
+import fcntl, os, pty, select, signal, struct, subprocess, termios, time
 from concurrent.futures import ThreadPoolExecutor
 
 RIGHT, LEFT = "\x1b[C", "\x1b[D"
@@ -73,7 +73,8 @@ def a_question_is_answered(link):
 
 
 def a_weather_leaves_its_band(link):
-    link.press("\x0c" + RIGHT, 3.5)  # To redraw the screen mustn't hold a key up either.
+    link.child.send_signal(signal.SIGWINCH)  # Neither a resize nor Ctrl-L may hold a key up.
+    link.press("\x0c" + RIGHT, 3.5)
     link.press(LEFT)
     assert "90% -11C" in link.save(), "the band is missing"
 
@@ -106,7 +107,8 @@ cases = [
 ]
 
 with ThreadPoolExecutor(len(cases)) as pool:
-    runs = [pool.submit(run, number, *case) for number, case in enumerate(cases)]
+    outcomes = [pool.submit(run, number, *case) for number, case in enumerate(cases)]
 
-failures = [f"{case[0].__name__} {case[1:]}: {run.exception()!r}" for case, run in zip(cases, runs) if run.exception()]
-assert not failures, "\n".join(failures)
+for (case, *terminal), outcome in zip(cases, outcomes):
+    print(case.__name__, terminal, repr(outcome.exception() or "passed"))
+assert not any(outcome.exception() for outcome in outcomes)
