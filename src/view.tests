@@ -1096,11 +1096,38 @@ test "opening hurries nothing, even if the flake before was owed a band, but a n
 }
 
 test "an older save opens, and is saved again in the new form" {
-  put_save(1, example_drawing)
+  put_save(1, example_drawing.replace("\n", each("\n", "\r\n")))
   var window = Window.new(80, 24)
   _ = window.press("{down}a{enter}s")
   expect io.read_text("snowflake-2.txt")
     == "{example_drawing}\nWeather 90% -14C\na 90% -14C\n\n a a\na a a\n a a\n"
+}
+
+const byte_order_mark = "\u{feff}"
+
+test "a save that has been through mail or an editor opens, and is saved as it first was" {
+  var first = Window.new(80, 24)
+  first.skip_to(3)
+  _ = first.press(right)
+  first.skip_to(6)
+  _ = first.press("s")
+  original = io.read_text("snowflake-1.txt")
+  put_save(
+    2,
+    each(
+      original.replace("\n", "\r\n"),
+      byte_order_mark + original,
+      original.replace("\n", "  \n"),
+      original.trim_suffix("\n"),
+      original + "\n\n",
+      byte_order_mark + original.replace("\n", "  \r\n").trim_suffix("\r\n"),
+    ),
+  )
+
+  var second = Window.new(80, 24)
+  expect second.status_after("a") == "snowflake-2.txt (2 of 2)"
+  expect second.status_after("{enter}s") == "Saved snowflake-3.txt"
+  expect io.read_text("snowflake-3.txt") == original
 }
 
 test "a small window shows a large save reduced, pages the album's keys, and opens it whole" {
