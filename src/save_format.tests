@@ -173,3 +173,62 @@ test "a map with any one cell in another tint is refused" {
     expect parse(good[..at] + other + good[at + 1..], 1) is none
   }
 }
+
+type FewTimes = Int where 0 <= it <= 3
+
+// How a line ends. A tool that doesn't know CR LF adds its spaces after the CR.
+data LineEnd { spaces: FewTimes, has_cr: Bool, spaces_after: FewTimes }
+
+// What mail and editors may do to a file. Its lines take these ends in turn.
+data Wear { has_byte_order_mark: Bool, line_ends: [LineEnd; 5], last_newlines: FewTimes }
+
+fn worn(contents: Str, wear: Wear) -> Text {
+  var lines = List<Text>()
+  for at, line in (contents.trim_suffix("\n") + "\n".repeat(wear.last_newlines)).split('\n')
+      .list() {
+    end = wear.line_ends[at % 5]
+    cr = if end.has_cr { "\r" } else { "" }
+    lines.push("{line}{" ".repeat(end.spaces)}{cr}{" ".repeat(end.spaces_after)}")
+  }
+
+  (if wear.has_byte_order_mark { "\u{feff}" } else { "" }) + lines.join("\n")
+}
+
+// What s would write of the flake that this text opens as.
+fn saved_again(contents: Str) -> Text? {
+  parse(contents, 1).map(saved => text(saved.crystal, saved.weather))
+}
+
+test "with any wear, a save in either form opens as the untouched file does" (
+  spells: [Weather; 8],
+  is_speck: Bool,
+  weather: Weather,
+  wear: Wear,
+) {
+  crystal = grown_restlessly(if is_speck { spells[..1] } else { spells }, 1)
+  for contents in [text(crystal, weather), sketch.text(crystal)] {
+    untouched = saved_again(contents) else panic("it was refused")
+    expect saved_again(worn(contents, wear)) == untouched
+  }
+}
+
+test "a worn save that's cut short is refused, unless it has lost only blanks or all but its drawing" (
+  spells: [Weather; 5],
+  wear: Wear,
+) {
+  crystal = grown_restlessly(spells, 1)
+  whole = worn(text(crystal, Weather {}), wear)
+  drawing = whole.cut_text("Weather").0.trim_end()
+  for size in 0..whole.size {
+    start = whole.first_bytes(size)
+    expected = if start.trim_end() == whole.trim_end() {
+      text(crystal, Weather {})
+    } else if start.trim_end() == drawing {
+      saved_again(sketch.text(crystal))
+    } else {
+      none
+    }
+
+    expect saved_again(start) == expected
+  }
+}
