@@ -28,6 +28,8 @@
 9. No single key but Ctrl-C loses an unsaved flake of more than three rings, however long or often I
    press it.
 10. A flake that I save and open again is the same flake: every cell, in the tint that it froze in.
+    So a save that opens gives me the flake that was saved, though one that's cut off just after its
+    drawing has lost its tints.
 11. Looking through the album never changes my own flake, or any file.
 12. Whatever a file holds, any flake that I'm shown is sixfold.
 13. No file crashes or hangs the program.
@@ -69,8 +71,9 @@
 - s says "Already in snowflake-1.txt" only of the file that this flake was last saved to, and only
   if that can be read and is byte for byte what s would write. A save that failed doesn't count.
 - A file opens only if it's byte for byte what s writes, or used to write, for some flake that's in
-  one piece and has ice at its center. So other line endings, a space at a line's end or a legend
-  out of order get it refused.
+  one piece and has ice at its center, apart from the changes that README.md lists. A line may end
+  in one CR with spaces on either side of it, even the last line with no LF. A tab at a line's end,
+  lines that end in CR alone, a blank first line or a legend out of order get it refused.
 - The album's names are listed when a is pressed, and a file is read each time that it's turned to.
   Enter opens the flake that's shown, even if its file has changed since.
 - The N of snowflake-N.txt is any run of digits, and goes by its value, so 007 comes before 10.

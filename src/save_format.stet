@@ -17,7 +17,12 @@ const max_rings = 1000
 const max_rows = 2 * max_rings + 1
 
 // That's room for a solid flake's drawing and map, and for the lines between them.
-pub const max_bytes = 2 * max_rows * (4 * max_rings + 2) + 1000
+const max_tidy_bytes = 2 * max_rows * (4 * max_rings + 2) + 1000
+
+// A file may have as much again in blanks, even if an editor has padded every line.
+pub const max_bytes = 2 * max_tidy_bytes
+
+const byte_order_mark = "\u{feff}"
 
 pub data SavedFlake { crystal: Crystal, weather: Weather }
 
@@ -67,10 +72,11 @@ fn tint_map(crystal: Crystal, legend: [Weather]) -> List<List<Size?>> {
 // The flake that was saved as this text, in either form, or none if there's no such flake. The seed
 // is for its gusts from now on.
 //
-// This reads only a twelfth of the flake, and then checks that saving it would give the same text.
-// That one check refuses a file that's lopsided, cut short or at odds with itself.
-pub fn parse(contents: Str, seed: u64) -> SavedFlake? {
-  claim if result is some(saved) {
+// This reads only a twelfth of the flake, and then checks that saving it would give the same text,
+// once that's tidied. That one check refuses a file that's lopsided, cut short or at odds with
+// itself.
+pub fn parse(file_text: Str, seed: u64) -> SavedFlake? {
+  claim if result is some(saved) and tidied(file_text) returns contents {
     if contents.cut_text("\n\n").1 is none {
       sketch.text(saved.crystal) == contents
     } else {
@@ -78,6 +84,7 @@ pub fn parse(contents: Str, seed: u64) -> SavedFlake? {
     }
   }
 
+  contents = tidied(file_text)
   (_, rest) = contents.cut_text("\n\n")
   below = rest else return parse_older(contents, seed)
   (header, map) = below.cut_text("\n\n")
@@ -87,6 +94,18 @@ pub fn parse(contents: Str, seed: u64) -> SavedFlake? {
   ice = try read_ice(try map, mark => legend.get(try letters.find(mark)))
   crystal = try Crystal.from_ice(ice, weather, seed)
   if text(crystal, weather) == contents { SavedFlake { crystal, weather } } else { none }
+}
+
+// Undoes what mail or an editor may do: a byte order mark, CR LF, spaces at the ends of lines, and
+// too few or too many newlines at the end. A tool that doesn't know CR LF puts spaces after the CR.
+fn tidied(file_text: Str) -> Text {
+  var lines = ""
+  for line in file_text.trim_prefix(byte_order_mark).split('\n') {
+    lines.add(line.trim_end_chars(" ").trim_suffix("\r").trim_end_chars(" "))
+    lines.push('\n')
+  }
+
+  lines.trim_end_chars("\n") + "\n"
 }
 
 fn parse_older(drawing: Str, seed: u64) -> SavedFlake? {

@@ -98,17 +98,25 @@ test "a file in neither form, or at odds with itself, is refused" {
     "\n\n\n\n",
     example_save.replace("\n\n b b", "\n\n a b"),
     example_save.trim_suffix(" b b\n"),
-    example_save.trim_end(),
-    example_save + "\n",
+    "\n" + example_save,
+    " " + example_save,
+    example_save + "\nsent from my phone\n",
+    byte_order_mark.repeat(2) + example_save,
+    example_save.replace("Weather", "{byte_order_mark}Weather"),
+    example_save.replace("\n\n", "\n\n\n"),
     example_save.replace("b 90%", "b 95%"),
     example_save.replace("Weather 90% -11C", "Weather 90% -12C"),
     example_save.replace("b 90% -11C\n", ""),
     example_save.replace("b 90% -11C\n", "b 90% -14C\n"),
     example_save.replace("b 90% -11C\n", "b 90% -11C\nc 60% -2C\n"),
-    example_save.replace("\n", "\r\n"),
+    example_save.replace("\n", "\r"),
+    example_save.replace("\n", "\r\r\n"),
+    example_save.replace("\n", "\t\n"),
+    example_save.replace("\n\n b b", "\n\n a b").replace("\n", "\r\n"),
+    example_save.trim_suffix(" b b\n").replace("\n", "\r\n"),
     example_save.replace(example_drawing, "*\n"),
     example_save.replace("--*--", "--*-"),
-    example_drawing + "\n",
+    example_drawing + "\nWeather",
     example_drawing.replace("--*--", "--*"),
     example_drawing.replace("*", " "),
     example_drawing.replace("*", "é"),
@@ -159,7 +167,7 @@ test "whatever is done to a save, it's refused or it's the sixfold flake that it
   contents = bytes.utf8() else panic("the marks are all ASCII")
   saved = parse(contents, 1) else return
   reach = saved.crystal.reach
-  shown = read_drawing(contents.cut_text("\n\n").0, 2 * reach, reach)
+  shown = read_drawing(contents.cut_text("Weather").0, 2 * reach, reach)
   expect looks_sixfold(shown) and shown.keys() == ice_of(saved.crystal)
 }
 

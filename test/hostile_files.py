@@ -1,6 +1,6 @@
 #!/usr/bin/env python3
 # Shows the built program, PROGRAM, the files that a fake disk can't: the largest flake that opens,
-# huge files, a named pipe and links. None may crash or hang it.
+# with every line padded, huge files, a named pipe and links. None may crash or hang it.
 import fcntl, os, pty, random, select, struct, termios, time
 
 REDRAW = "\x0c"
@@ -40,12 +40,12 @@ def press(keys, expected):
 
 
 largest = solid_flake(1000).encode()
-write("snowflake-1.txt", largest)
+write("snowflake-1.txt", b"\xef\xbb\xbf" + b"".join(line.ljust(4003) + b"\r\n" for line in largest.splitlines()))
 write("snowflake-2.txt", solid_flake(1001).encode())
 write("snowflake-3.txt", random.Random(1).randbytes(50_000_000))
-write("snowflake-4.txt", b"\n" * 16_000_000)
-write("snowflake-5.txt", b"*\n" * 8_000_000)
-write("snowflake-6.txt", b"*\n\nWeather 90% -14C\n" + b"a 90% -14C\n" * 1_400_000)
+write("snowflake-4.txt", b"\n" * 32_000_000)
+write("snowflake-5.txt", b"*\n" * 16_000_000)
+write("snowflake-6.txt", b"*\n\nWeather 90% -14C\n" + b"a 90% -14C\n" * 2_800_000)
 write("snowflake-7.txt", b"")
 os.truncate("snowflake-7.txt", 100 << 30)  # This takes no room on the disk.
 os.mkfifo("snowflake-8.txt")
@@ -66,6 +66,7 @@ try:
     press("\x1b[D", "snowflake-1.txt (1 of 10)")
     press("\r", "Paused")
     press("s", "Saved snowflake-11.txt")
+    press("s", "Already in snowflake-11.txt")
     with open("snowflake-11.txt", "rb") as file:
         assert file.read() == largest, "the largest flake changed"
 finally:
