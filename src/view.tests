@@ -1420,6 +1420,22 @@ test "after a failed save that left its file, looping waits for a key or for new
   expect Fs.files.size == 2
 }
 
+test "a save that fails after its file appears is in doubt, and looping says that it waits" {
+  var window = fully_grown("l")
+  Fs.syncs_before_failure = 1
+  window.wait(10s)
+  Fs.syncs_before_failure = none
+  window.expect_to_stay(3900ms)
+  expect window.status_line() == "Save in doubt: the system reported an error"
+  window.expect_to_stay(1m)
+  expect window.status_line() == "Save in doubt: press s or n"
+  expect io.list_names(".") == ["snowflake-1.txt"]
+
+  expect window.status_after("l") == stays_grown
+  expect window.status_after("ls") == "Saved snowflake-2.txt"
+  window.expect_speck_after(10s)
+}
+
 test "the new speck withdraws a question, so that the news of the save shows" {
   var window = fully_grown("l")
   window.wait(8s)
