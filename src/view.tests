@@ -1436,6 +1436,39 @@ test "a save that fails after its file appears is in doubt, and looping says tha
   window.expect_speck_after(10s)
 }
 
+test "wherever a save fails, the line tells the truth about the folder and about looping" {
+  set_time_limit(120s)
+  var window = fully_grown("l", 80, 10)
+
+  // The first name may be taken, even by this very text, or be one that can't be looked up.
+  match each("free", "same text", "folder", "denied") {
+    "same text" => {
+      text = save_format.text(window.app.crystal, window.app.weather)
+      Fs.files["snowflake-1.txt"] = text.into_bytes()
+    }
+    "folder" => Fs.folders["snowflake-1.txt"] = true
+    "denied" => Fs.denied = ["snowflake-1.txt"]
+    else => {}
+  }
+
+  saves_before = Fs.files.count((name, _) => name.starts_with("snowflake"))
+  Fs.failing_calls = [each(0..30)]
+  if each(true, false) { _ = window.press("s") } else { window.wait(10s, frame_time: 5s) }
+  Fs.failing_calls = []
+
+  has_new_file = Fs.files.count((name, _) => name.starts_with("snowflake")) > saves_before
+  news = window.status_line()
+  if news.starts_with("Saved ") {
+    expect has_new_file
+    return
+  }
+
+  expect news.starts_with(if has_new_file { "Save in doubt: " } else { "Not saved: " })
+  window.wait(4s, frame_time: 1s)
+  expect window.status_line()
+    == if has_new_file { "Save in doubt: press s or n" } else { starts_soon }
+}
+
 test "the new speck withdraws a question, so that the news of the save shows" {
   var window = fully_grown("l")
   window.wait(8s)
