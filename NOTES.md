@@ -49,8 +49,8 @@
   nudge or a question doesn't put them off.
 - Looping picks from the 34 weathers other than the one that's set when the ten seconds end. That
   isn't a change of weather, so nothing hurries. The new speck withdraws any question.
-- While looping waits for a key, the status line says "Fully grown: s saves it, and n starts
-  another".
+- While looping waits on a save that's in doubt, the status line says "Save in doubt: press s or n".
+  While it waits on a small flake, the line says "Fully grown: s saves it, and n starts another".
 - The question that n, q or Enter asks lapses after four seconds, paused or not, and doesn't stop
   the growth. Any other key that the program uses withdraws it and does its usual job, and that
   includes ? even when all the keys are listed, and an arrow at the album's end. A key that does
@@ -67,7 +67,8 @@
 - A band that a hand-drawn flake can't grow stays owed until something freezes.
 - A brief band can be as little as one cell on each arm, or lie on the side branches alone.
 - A save takes the first free number. If it fails, the status line says why for four seconds, and
-  the flake carries on.
+  the flake carries on. The line begins "Save in doubt:" if the file is there all the same, or if
+  there's no telling, and otherwise "Not saved:".
 - s says "Already in snowflake-1.txt" only of the file that this flake was last saved to, and only
   if that can be read and is byte for byte what s would write. A save that failed doesn't count.
 - A file opens only if it's byte for byte what s writes, or used to write, for some flake that's in

@@ -33,6 +33,9 @@ pub fn save(crystal: Crystal, weather: Weather, last_name: Text? = none) -> Save
   loop {
     number += 1
     name = "snowflake-{number}.txt"
+
+    // Looking first means that a failure is in doubt only if it's at a name that was free.
+    if io.exists("./{name}") { continue }
     io.save_new("./{name}", text) catch e {
       if e.reason is :exists { continue }
       fail io.Error { ..e, may_be_partly_done: holds(name, text) != false }

@@ -215,7 +215,7 @@ pub fn App.start_again(edit self, seed: u64) {
 
 // Whether looping is waiting to replace the flake, in a window with this much room.
 pub fn App.awaits_next(self, room: Size) -> Bool {
-  if not @is_looping or @is_paused or @album is not none or @crystal.reach != room { return false }
+  if not @is_due_for_next(room) { return false }
   if @is_saved { return true }
 
   // A small flake goes without a save, so it would be lost to a window that had shrunk around it.
@@ -223,6 +223,16 @@ pub fn App.awaits_next(self, room: Size) -> Bool {
 
   // After a save that's in doubt, to go on might lose the flake, or else save it twice.
   not @is_save_in_doubt
+}
+
+// Whether looping would go on, but for a save that's in doubt.
+pub fn App.is_held_by_doubt(self, room: Size) -> Bool {
+  @is_due_for_next(room) and @is_save_in_doubt and not @can_be_spared()
+}
+
+// Whether looping is on, and the flake is in view, unpaused and fully grown.
+fn App.is_due_for_next(self, room: Size) -> Bool {
+  @is_looping and not @is_paused and @album is none and @crystal.reach == room
 }
 
 pub fn App.restart_wait(edit self) { @wait_count += 1 }

@@ -257,7 +257,8 @@ fn run_loop(edit app: App, room: Size) {
 fn save(edit app: App) {
   saved = album.save(app.crystal, app.weather, app.last_save) catch e {
     if e.may_be_partly_done { app.mark_save_in_doubt() }
-    app.announce("Not saved: {e.reason}")
+    outcome = if e.may_be_partly_done { "Save in doubt" } else { "Not saved" }
+    app.announce("{outcome}: {e.reason}")
     return
   }
 
@@ -415,6 +416,7 @@ fn status(app: App, room: Size) -> Text {
   if app.is_paused { return "Paused" }
   if app.crystal.reach > room { return "Shown reduced: enlarge the window" }
   if app.awaits_next(room) { return "Fully grown: another starts soon" }
+  if app.is_held_by_doubt(room) { return "Save in doubt: press s or n" }
   if app.crystal.reach == room { return "Fully grown: s saves it, and n starts another" }
   fast = if app.is_fast { ", fast" } else { "" }
   looping = if app.is_looping { ", looping" } else { "" }

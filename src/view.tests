@@ -1399,10 +1399,10 @@ test "after a failed save that left its file, looping waits for a key or for new
   var window = fully_grown("l", 80, 10)
   Fs.syncs_before_failure = 1
   window.wait(10s)
-  expect window.status_line().starts_with("Not saved: ") and Fs.files.size == 1
+  expect window.status_line().starts_with("Save in doubt: ") and Fs.files.size == 1
   Fs.syncs_before_failure = none
   window.expect_to_stay(30s)
-  expect window.status_line() == stays_grown
+  expect window.status_line() == "Save in doubt: press s or n"
 
   match each("s", "ny", "more room") {
     "more room" => {
