@@ -1,16 +1,8 @@
 # Notes
 
 ## Open questions
-- Should looping go on from a flake that would be lost? Here it doesn't, since rules 5, 9 and 15
-  come first. There are three such cases:
-  - If its save fails, the flake stays, the status line says why, and looping tries again every ten
-    seconds.
-  - If a save that failed may have left its file all the same, another try could save the ice twice.
-    So that flake waits for s or n.
-  - An unsaved flake of three rings or fewer, which fills the window only because the window shrank,
-    waits for more room, or for s or n. So does a speck in a window with no room for a ring.
-- Does a flake that's larger than its window "fill" it? Here it doesn't: it's shown reduced and
-  waits, as it always has, so the loop waits too.
+- Should a held s keep making files while every save is in doubt? Here it does, since such a file
+  isn't the flake's last save, and s has to be able to make a sound copy.
 
 ## Rules that must always hold
 1. My flake has sixfold symmetry, however much I fiddle.
@@ -45,6 +37,12 @@
   program starts at 90% and -14°C.
 - Neighboring humidities may look alike.
 - Starting again with n keeps the weather, the speed, the vapor view and looping, and ends a pause.
+- Looping doesn't go on from a flake that would be lost, since rules 5, 9 and 15 come first. So an
+  unsaved flake of three rings or fewer, which fills the window only because the window shrank,
+  waits for more room, or for s or n. The exception is one that had already filled a window at its
+  present size, which is replaced unsaved. A speck in a window with no room for a ring waits too.
+- A flake that's larger than its window doesn't "fill" it, so looping waits.
+- A flake whose file is deleted still counts as saved.
 - Looping's ten seconds also begin afresh if the flake gets more room and fills that. A save, a
   nudge or a question doesn't put them off.
 - Looping picks from the 34 weathers other than the one that's set when the ten seconds end. That
