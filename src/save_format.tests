@@ -220,7 +220,7 @@ test "with any wear, a save in either form opens as the untouched file does" (
   }
 }
 
-test "a worn save that's cut short is refused, unless it has lost only blanks or all but its drawing" (
+test "a save that's cut short opens only if it has lost just blanks, or all but its drawing" (
   spells: [Weather; 5],
   wear: Wear,
 ) {

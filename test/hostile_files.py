@@ -40,7 +40,8 @@ def press(keys, expected):
 
 
 largest = solid_flake(1000).encode()
-write("snowflake-1.txt", b"\xef\xbb\xbf" + b"".join(line.ljust(4003) + b"\r\n" for line in largest.splitlines()))
+padded = b"".join(line.ljust(4003) + b"\r\n" for line in largest.splitlines())
+write("snowflake-1.txt", b"\xef\xbb\xbf" + padded)
 write("snowflake-2.txt", solid_flake(1001).encode())
 write("snowflake-3.txt", random.Random(1).randbytes(50_000_000))
 write("snowflake-4.txt", b"\n" * 32_000_000)

@@ -9,7 +9,7 @@ FULL_SPEED = None
 
 
 class Link:
-    """A flake of several rings with the vapor shown, on a terminal that has been slow for a while."""
+    """A flake of several rings and its vapor, on a terminal that has been slow for a while."""
 
     def __init__(self, folder, columns, rows, bytes_per_second):
         os.mkdir(folder)
