@@ -1,9 +1,5 @@
 # Notes
 
-## Open questions
-- Should a held s keep making files while every save is in doubt? Here it does, since such a file
-  isn't the flake's last save, and s has to be able to make a sound copy.
-
 ## Rules that must always hold
 1. My flake has sixfold symmetry, however much I fiddle.
 2. Ice never melts or changes color: it keeps the tint of the weather that it froze in.
@@ -68,7 +64,8 @@
   the flake carries on. The line begins "Save in doubt:" if the file is there all the same, or if
   there's no telling, and otherwise "Not saved:".
 - s says "Already in snowflake-1.txt" only of the file that this flake was last saved to, and only
-  if that can be read and is byte for byte what s would write. A save that failed doesn't count.
+  if that can be read and is byte for byte what s would write. A save that failed doesn't count,
+  so while every save is in doubt, each s makes a file.
 - A file opens only if it's byte for byte what s writes, or used to write, for some flake that's in
   one piece and has ice at its center, apart from the changes that README.md lists. A line may end
   in one CR with spaces on either side of it, even the last line with no LF. A tab at a line's end,
