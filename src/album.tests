@@ -1,6 +1,7 @@
 import system { FakeDisk }
 import tasks
-import ./flakes { example_save, grown, tints_of }
+import ./helpers/crystals { grown, tints_of }
+import ./helpers/saves { example_save, put_save }
 
 with Fs, Disk, FileInfo, FileControl = FakeDisk.new()
 
@@ -80,7 +81,7 @@ test "an album starts at the highest number, and stops at the ends" {
 }
 
 test "a file that can't be read keeps its place, and has no flake" {
-  for number in 1..=3 { io.save("./snowflake-{number}.txt", example_save) }
+  for number in 1..=3 { put_save(number) }
   var album = listed()
   match each("removed", "denied", "folder", "not text") {
     "removed" => io.remove("snowflake-2.txt")

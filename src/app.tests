@@ -1,4 +1,5 @@
-import ./flakes { cells_of, grown_through, ice_of, tints_of }
+import ./helpers/crystals { cells_of, grown_through, ice_of, tints_of }
+import ./helpers/saves { parse_save }
 import ./hex { Spot }
 import ./sketch
 import ./weather { Humidity, Temperature }
@@ -87,7 +88,7 @@ test "a hurry takes ordinary steps, and ends with the first ice" (
 // The program just after this flake was opened and resumed.
 fn opened(crystal: Crystal, weather: Weather, seed: u64 = 1) -> App {
   var app = App.new(1)
-  app.open(save_format.parse(save_format.text(crystal, weather), seed) else panic("it was refused"))
+  app.open(parse_save(save_format.text(crystal, weather), seed))
   app.is_paused = false
   app
 }

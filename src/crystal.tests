@@ -1,4 +1,4 @@
-import ./flakes { grow_to, grown, grown_restlessly, ice_of }
+import ./helpers/crystals { grow_to, grown, grown_restlessly, ice_of }
 import ./weather { Humidity, Temperature }
 
 // The number of loose ends: icy cells that touch just one other.

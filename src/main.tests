@@ -6,9 +6,11 @@ import system { FakeDisk, FakeEnv, FakeLog, FakeStdin, FakeStdout }
 import tasks
 import unix { FakeTerminal }
 import extra/tui
-import ./flakes { arm_bands, ice_of, in_ascii, keys_for, read_drawing, read_strokes }
+import ./helpers/crystals { ice_of }
+import ./helpers/keys { ctrl_c, ctrl_l, down, enter, keys_for, left, right, up }
+import ./helpers/saves { read_save }
+import ./helpers/screens { arm_bands, in_ascii, read_drawing, read_strokes }
 import ./palette { tint }
-import ./save_format
 import ./weather { Humidity, Temperature, Weather }
 
 with Env = FakeEnv.new(),
@@ -40,8 +42,8 @@ fn last_screen() -> tui.Frame {
 fn strokes_on_terminal() -> Map<(Int, Int), tui.Style> {
   run_as_written()
   Stdin.after(1s, "f")
-  Stdin.after(4s, "\x1b[B")
-  Stdin.after(8s, "\x1b[C")
+  Stdin.after(4s, down)
+  Stdin.after(8s, right)
   Stdin.after(12s, "qy")
   expect main() == 0
   read_strokes(last_screen(), 39, 11)
@@ -81,7 +83,7 @@ test "with 256 colors, the bands still differ and the strokes can be seen" {
 test "with 16 colors, the strokes can be seen after one nudge warmer" {
   run_as_written()
   Env.vars["TERM"] = "xterm"
-  Stdin.after(1s, "f\x1b[C")
+  Stdin.after(1s, "f{right}")
   Stdin.after(8s, "qy")
   expect main() == 0
 
@@ -134,12 +136,12 @@ test "left looping, it saves one flake after another, in weathers that differ fr
   for _ in 0..2 {
     Fs.files.clear()
     Stdin.after(1s, "lfv")
-    Stdin.after(210s, "\x03")
+    Stdin.after(210s, ctrl_c)
     _ = main()
 
     var weathers = List<Weather>()
     for number in 1..=5 {
-      saved = save_format.parse(io.read_text("./snowflake-{number}.txt"), 1) else panic("refused")
+      saved = read_save(number)
       expect saved.crystal.reach == 11 and saved.crystal.weathers() == [saved.weather]
       expect weathers.last() != saved.weather
       weathers.push(saved.weather)
@@ -153,14 +155,14 @@ test "left looping, it saves one flake after another, in weathers that differ fr
 
 test "quitting saves nothing" {
   run_as_written()
-  Stdin.after(5s, each("q", "\x03"))
+  Stdin.after(5s, each("q", ctrl_c))
   _ = main()
   expect Fs.files.is_empty()
 }
 
 test "an unsaved flake outlasts stray keys, but not q and y, or one Ctrl-C" {
   run_as_written()
-  (keys, code) = each(("qy", 0), ("\x03", 130), ("n\x03", 130))
+  (keys, code) = each(("qy", 0), (ctrl_c, 130), ("n{ctrl_c}", 130))
   start = Clock.monotonic()
   Stdin.after(1s, "f")
   Stdin.after(10s, "q")
@@ -193,7 +195,7 @@ test "a flake that one run saves reaches the next run's terminal in the same tin
   Env.vars["TERM"] = "xterm-256color"
   Env.vars["COLORTERM"] = "truecolor"
   Stdin.after(1s, "f")
-  Stdin.after(4s, "\x1b[B")
+  Stdin.after(4s, down)
   Stdin.after(8s, " s")
   Stdin.after(9s, "q")
   expect main() == 0
@@ -201,7 +203,7 @@ test "a flake that one run saves reaches the next run's terminal in the same tin
   expect arm_bands(saved).size == 2
 
   Stdout.out.clear()
-  Stdin.after(1s, each("a", "a\r"))
+  Stdin.after(1s, each("a", "a{enter}"))
   Stdin.after(2s, "q")
   expect main() == 0
   expect read_strokes(last_screen(), 39, 11) == saved
@@ -210,13 +212,13 @@ test "a flake that one run saves reaches the next run's terminal in the same tin
 test "Ctrl-C quits from the album" {
   run_as_written()
   Stdin.after(1s, "sa")
-  Stdin.after(2s, "\x03")
+  Stdin.after(2s, ctrl_c)
   expect main() == 130 and last_screen().text().contains("snowflake-1.txt (1 of 1)")
 }
 
 test "Ctrl-C isn't a success" {
   run_as_written()
-  Stdin.after(1s, "\x03")
+  Stdin.after(1s, ctrl_c)
   expect main() == 130
 }
 
@@ -265,12 +267,8 @@ fn run_on_slow_link() {
   (Terminal.columns, Terminal.rows) = (200, 56)
   Stdin.after(1s, "f")
   Stdin.after(7s, "fv")
-  Stdin.after(21s, "\x03")
+  Stdin.after(21s, ctrl_c)
   expect run_on_link(10_000, 7s, 19s) == 130
-}
-
-fn first_save() -> save_format.SavedFlake {
-  save_format.parse(io.read_text("snowflake-1.txt"), 1) else panic("it was refused")
 }
 
 test "on a slow link, y answers a question after two seconds, but not after six" {
@@ -279,25 +277,25 @@ test "on a slow link, y answers a question after two seconds, but not after six"
   Stdin.after(12s, "n")
   Stdin.after(12s + gap, "ys")
   run_on_slow_link()
-  reach = first_save().crystal.reach
+  reach = read_save(1).crystal.reach
   expect if gap == 2s { reach == 0 } else { reach >= 6 }
 }
 
 test "on a slow link, a held weather leaves its band, and the picture catches up" {
   set_time_limit(120s)
-  Stdin.after(12s, "\x1b[C")
-  Stdin.after(15500ms, "\x1b[Ds ")
+  Stdin.after(12s, right)
+  Stdin.after(15500ms, "{left}s ")
   run_on_slow_link()
   expect io.read_text("snowflake-1.txt").contains("\nb 90% -11C\n")
 
-  crystal = first_save().crystal
+  crystal = read_save(1).crystal
   screen = in_ascii(last_screen().text())
   expect screen.contains("Paused")
   expect read_drawing(screen.replace("at -", "at  "), 99, 27).keys() == ice_of(crystal)
 }
 
 const link_speeds: List<Size> = [0, 30, 1000, 10_000]
-const link_keys: List<Text> = ["n", "y", "s", "\x1b[C", "\x1b[A", " ", "v", "f", "a", "\r", "\x0c"]
+const link_keys: List<Text> = ["n", "y", "s", right, up, " ", "v", "f", "a", enter, ctrl_l]
 
 type SpeedNumber = Int where 0 <= it < 4
 type KeyNumber = Int where 0 <= it < 11
@@ -329,7 +327,7 @@ fn outcome_of(
   }
 
   Stdin.after(time + 10ms, "s")
-  Stdin.after(time + 220ms, "\x03")
+  Stdin.after(time + 220ms, ctrl_c)
   until = time + 15ms
   with Random = FakeRandom.new() {
     expect run_on_link(bytes_per_second, slow_from else until, until) == 130
@@ -363,7 +361,7 @@ test "a terminal that keeps up is sent just what the library draws" {
   for is_direct in [true, false] {
     Stdin.after(50ms, "f")
     Stdin.after(2050ms, "v")
-    Stdin.after(3050ms, "\x03")
+    Stdin.after(3050ms, ctrl_c)
     var app = App.new(1)
     if is_direct {
       support = terminal.palette(:output)

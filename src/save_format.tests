@@ -1,7 +1,8 @@
-import ./flakes {
-  example_drawing, example_save, grow_to, grown_in_every_weather, grown_restlessly, grown_through,
-  ice_of, looks_sixfold, read_drawing, tints_of,
+import ./helpers/crystals {
+  grow_to, grown_in_every_weather, grown_restlessly, grown_through, ice_of, tints_of,
 }
+import ./helpers/saves { example_drawing, example_save, parse_save }
+import ./helpers/screens { looks_sixfold, read_drawing }
 import ./hex { Hex }
 
 test "a flake of one ring is saved as the eleven lines of the example" {
@@ -59,7 +60,7 @@ test "all 35 weathers get a letter, as far as I" {
 }
 
 fn check_round_trip(crystal: Crystal, weather: Weather) {
-  saved = parse(text(crystal, weather), 1) else panic("its own save was refused")
+  saved = parse_save(text(crystal, weather))
   expect tints_of(saved.crystal) == tints_of(crystal)
   expect saved.crystal.reach == crystal.reach and saved.weather == weather
 }
@@ -85,7 +86,7 @@ test "an older save has 90% and -14°C for its weather and all its ice" (
   seed: u64,
 ) {
   crystal = grown_through(bands, seed)
-  saved = parse(sketch.text(crystal), 1) else panic("it was refused")
+  saved = parse_save(sketch.text(crystal))
   expect ice_of(saved.crystal) == ice_of(crystal)
   expect weather_text(saved.weather) == "90% -14C"
   expect ice_of(crystal).all(hex => words_for(saved.crystal, hex) == "90% -14C")

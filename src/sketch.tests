@@ -1,4 +1,5 @@
-import ./flakes { grown, grown_through, ice_of, looks_sixfold, read_drawing }
+import ./helpers/crystals { grown, grown_through, ice_of }
+import ./helpers/screens { looks_sixfold, read_drawing }
 
 test "a speck is one star" { expect text(Crystal.new(Weather {}, 1)) == "*\n" }
 

@@ -1,6 +1,6 @@
-import ./flakes {
-  arm_bands, grow_to, grown, grown_through, ice_of, in_ascii, looks_sixfold, read_drawing,
-  read_screen, read_strokes,
+import ./helpers/crystals { grow_to, grown, grown_through, ice_of }
+import ./helpers/screens {
+  arm_bands, in_ascii, looks_sixfold, read_drawing, read_screen, read_strokes,
 }
 import ./weather { Humidity, Temperature }
 

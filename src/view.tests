@@ -1,9 +1,9 @@
 import io
 import system { FakeDisk, FsError }
-import ./flakes {
-  cells_of, example_drawing, example_save, grown, tints_of, grown_in_every_weather, ice_of,
-  in_ascii, keys_for, looks_sixfold, read_drawing, read_screen, read_strokes,
-}
+import ./helpers/crystals { cells_of, grown, grown_in_every_weather, ice_of, tints_of }
+import ./helpers/keys { down, enter, keys_for, left, right, up }
+import ./helpers/saves { example_drawing, example_save, put_save, read_save }
+import ./helpers/screens { in_ascii, looks_sixfold, read_drawing, read_screen, read_strokes }
 import ./save_format
 import ./hex { Hex }
 import ./sketch
@@ -36,12 +36,6 @@ fn Window.wait(edit self, time: Duration, frame_time: Duration = tick_period) {
     _ = @text()
   }
 }
-
-const up = "\x1b[A"
-const down = "\x1b[B"
-const right = "\x1b[C"
-const left = "\x1b[D"
-const enter = "\r"
 
 // Returns the screen after these keys.
 fn Window.press(edit self, keys: Str) -> Text {
@@ -425,7 +419,7 @@ test "each question is shown whole at 30x8" {
   put_save(1)
   var window = paused_at(6)
   _ = window.resize(30, 8)
-  for (keys, words) in [("n", asks_to_discard), ("q", asks_to_quit), ("a\r", asks_to_open)] {
+  for (keys, words) in [("n", asks_to_discard), ("q", asks_to_quit), ("a{enter}", asks_to_open)] {
     expect window.status_after(keys) == words
   }
 }
@@ -882,10 +876,6 @@ fn Window.left_panel(edit self) -> List<(Text, tui.Color)> {
   rows
 }
 
-fn put_save(number: Int, contents: Str = example_save) {
-  io.save("./snowflake-{number}.txt", contents)
-}
-
 test "with no saves, a says so for four seconds, and the speck grows on" {
   var window = Window.new(80, 24)
   expect window.status_after("a") == "No saved flakes here"
@@ -1271,10 +1261,6 @@ fn Window.expect_speck_after(edit self, time: Duration) {
   @expect_to_stay(time - tick_period)
   @wait(tick_period)
   expect @app.crystal.reach == 0
-}
-
-fn read_save(number: Int) -> save_format.SavedFlake {
-  save_format.parse(io.read_text("./snowflake-{number}.txt"), 1) else panic("it was refused")
 }
 
 test "looping saves a fully grown flake after ten seconds, and starts a speck in other weather" {
