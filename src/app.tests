@@ -2,7 +2,7 @@ import ./helpers/crystals { cells_of, grown_through, ice_of, tints_of }
 import ./helpers/saves { parse_save }
 import ./hex { Spot }
 import ./sketch
-import ./weather { Humidity, Temperature }
+import ./weather { all_weathers }
 
 // Ticks until the flake fills its room, and returns how long that took.
 fn App.fill(edit self, room: Size) -> Duration {
@@ -22,7 +22,7 @@ test "a window of any usual size fills in a few minutes" {
 }
 
 test "left alone, a speck fills an ordinary window in a few minutes, in any weather" {
-  weather = Weather { humidity: each(Humidity.all), temperature: each(Temperature.all) }
+  weather = each(all_weathers)
   var app = App { crystal: Crystal.new(weather, 2), weather }
   expect 2m <= app.fill(11) <= 4m
 }

@@ -124,7 +124,7 @@ test "damper air makes more branches, at every setting of the weather" {
 
 // The seeds are fixed because the words are only a hint: at 80%, lulls leave a rare flake bare.
 test "where the status line promises branches, eight flakes in a row have them at 80x24" {
-  weather = Weather { humidity: each(Humidity.all), temperature: each(Temperature.all) }
+  weather = each(all_weathers)
   if not weather.habit().contains("branches") { return }
   for seed in 1..=8 { expect side_branch_length(grown(11, weather, u64(seed))) > 0 }
 }
@@ -148,7 +148,7 @@ test "bitter, dry air makes six thin arms" {
 }
 
 test "a ring takes about a hundred steps in any weather" {
-  weather = Weather { humidity: each(Humidity.all), temperature: each(Temperature.all) }
+  weather = each(all_weathers)
   var crystal = Crystal.new(weather, 1)
   expect 70 * 15 <= grow_to(edit crystal, 15, weather) <= 130 * 15
 }

@@ -1,4 +1,4 @@
-import ./weather { Humidity, Temperature }
+import ./weather { Humidity, Temperature, all_weathers }
 
 // The frost that's gained where this percentage of the open air's vapor arrives.
 fn gain_at(site: Site, percent: Int, humidity: Humidity, temperature: Temperature) -> Int {
@@ -16,5 +16,6 @@ test "a notch fills in mild air and stays open in the cold" {
 }
 
 test "a sheltered hollow doesn't fill in any weather" {
-  expect gain_at(:notch, 2, each(Humidity.all), each(Temperature.all)) < 0
+  weather = each(all_weathers)
+  expect gain_at(:notch, 2, weather.humidity, weather.temperature) < 0
 }

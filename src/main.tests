@@ -11,7 +11,7 @@ import ./helpers/keys { ctrl_c, ctrl_l, down, enter, keys_for, left, right, up }
 import ./helpers/saves { read_save }
 import ./helpers/screens { arm_bands, in_ascii, read_drawing, read_strokes }
 import ./palette { tint }
-import ./weather { Humidity, Temperature, Weather }
+import ./weather { Weather, all_weathers }
 
 with Env = FakeEnv.new(),
   Fs, Disk, FileInfo, FileControl = FakeDisk.new(),
@@ -99,7 +99,7 @@ test "in any weather, every character in every frame differs from its background
   set_time_limit(120s)
   run_as_written()
   Env.vars["TERM"] = each("xterm", "xterm-256color")
-  weather = Weather { humidity: each(Humidity.all), temperature: each(Temperature.all) }
+  weather = each(all_weathers)
   Stdin.after(100ms, keys_for(weather) + "nf")
   Stdin.after(3s, "v")
   Stdin.after(6s, "qy")

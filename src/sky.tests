@@ -2,7 +2,7 @@ import ./helpers/crystals { grow_to, grown, grown_through, ice_of }
 import ./helpers/screens {
   arm_bands, in_ascii, looks_sixfold, read_drawing, read_screen, read_strokes,
 }
-import ./weather { Humidity, Temperature }
+import ./weather { all_weathers }
 
 fn painted(scene: Scene, columns: Int, rows: Int) -> Text {
   var frame = tui.Frame.new((columns, rows))
@@ -151,7 +151,7 @@ test "the whole sky is the same in either mirror, to the last character and colo
 }
 
 test "the ice of every weather stands out, as a plate or as a line" {
-  weather = Weather { humidity: each(Humidity.all), temperature: each(Temperature.all) }
+  weather = each(all_weathers)
   strokes = strokes_in(1, Scene { crystal: grown(1, weather), weather, shows_vapor: true })
   expect strokes.size == 9
   expect strokes.all((_, style) => style.color == tint(weather).color() and stands_out(style))
