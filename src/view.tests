@@ -3,81 +3,16 @@ import system { FakeDisk, FsError }
 import ./helpers/crystals { cells_of, grown, grown_in_every_weather, ice_of, tints_of }
 import ./helpers/keys { down, enter, keys_for, left, right, up }
 import ./helpers/saves { example_drawing, example_save, put_save, read_save }
-import ./helpers/screens { in_ascii, looks_sixfold, read_drawing, read_screen, read_strokes }
+import ./helpers/screens { looks_sixfold, read_drawing, read_screen, read_strokes }
+import ./helpers/windows {
+  Interruption, Window, asks_to_discard, asks_to_open, asks_to_quit, fully_grown, paused_at,
+  starts_soon, stays_grown,
+}
 import ./save_format
 import ./hex { Hex }
 import ./sketch
 
 with Fs, Disk, FileInfo, FileControl = FakeDisk.new()
-
-// The program in a window with no terminal behind it.
-type Window { app: App, session: ui.Session }
-
-fn Window.new(columns: Int, rows: Int) -> Window {
-  var window = Window { app: App.new(1), session: ui.Session.new((columns, rows)) }
-  _ = window.text()
-  window
-}
-
-fn Window.frame(edit self) -> tui.Frame {
-  @session.render((edit provider) => with ui.View = edit provider { show(edit @app, :true_color) })
-}
-
-fn Window.text(edit self) -> Text { in_ascii(@frame().text()) }
-
-fn Window.frost_color(edit self) -> tui.Color? {
-  runs = @frame().runs().flat_map(row => row)
-  runs.first_where(run => run.text.contains("·"))?.style.color
-}
-
-fn Window.wait(edit self, time: Duration, frame_time: Duration = tick_period) {
-  for _ in 0..time.ms() / frame_time.ms() {
-    @session.advance(frame_time)
-    _ = @text()
-  }
-}
-
-// Returns the screen after these keys.
-fn Window.press(edit self, keys: Str) -> Text {
-  @session.send_keys(keys)
-  @text()
-}
-
-// Sends a key once, and then 30 times a second from half a second later.
-fn Window.hold(edit self, key: Str, time: Duration) {
-  _ = @press(key)
-  @wait(500ms)
-  for _ in 0..(time - 500ms).ms() * 30 / 1000 {
-    @session.advance(1s / 30)
-    _ = @press(key)
-  }
-}
-
-fn Window.resize(edit self, columns: Int, rows: Int) -> Text {
-  @session.resize((columns, rows))
-  @text()
-}
-
-// The ice that's on a screen of this size. The temperature's minus sign isn't ice.
-fn Window.flake(edit self, columns: Size, rows: Size) -> Map<Hex, Char> {
-  sky_rows = rows - if Layout(columns, rows).has_panels { 1 } else { 3 }
-  sky = @text()
-    .lines()
-    .first_items(sky_rows)
-    .join("\n")
-    .replace("at -", "at  ")
-    .replace("% -", "%  ")
-  read_drawing(sky, (columns - 1) / 2, (sky_rows - 1) / 2)
-}
-
-// Skips ahead to the moment that the flake has this many rings, without drawing the frames between.
-fn Window.skip_to(edit self, rings: Size) {
-  while @app.crystal.reach < rings { @app.tick(rings) }
-}
-
-fn Window.ice_in(self, weather: Weather) -> List<Hex> {
-  ice_of(@app.crystal).filter(hex => @app.crystal.at(hex) == :ice(weather))
-}
 
 test "a speck appears, and grows by itself" {
   var window = Window.new(80, 24)
@@ -131,8 +66,8 @@ test "a nudge tints the ice that forms after it" {
   var window = Window.new(80, 24)
   _ = window.press(down)
   window.wait(5s)
-  expect window.app.crystal.at(Hex { q: 0, r: 0 }) == :ice(Weather { humidity: :damp })
-  expect window.app.crystal.at(Hex { q: 1, r: 0 }) == :ice(Weather { humidity: :fair })
+  expect window.crystal().at(Hex { q: 0, r: 0 }) == :ice(Weather { humidity: :damp })
+  expect window.crystal().at(Hex { q: 1, r: 0 }) == :ice(Weather { humidity: :fair })
 }
 
 test "a nudge that's undone after three seconds leaves a band on all six arms" {
@@ -156,10 +91,10 @@ test "a nudge that's undone after three seconds leaves a band on all six arms" {
 test "a change during a pause leaves its band afterward, and one passed through leaves none" {
   var window = Window.new(80, 24)
   window.skip_to(5)
-  before = ice_of(window.app.crystal)
+  before = ice_of(window.crystal())
   _ = window.press(" {down}{down}")
   window.wait(10s)
-  expect ice_of(window.app.crystal) == before
+  expect ice_of(window.crystal()) == before
 
   _ = window.press(" ")
   window.wait(3s)
@@ -171,10 +106,10 @@ test "a change during a pause leaves its band afterward, and one passed through 
 test "a change to a fully grown flake leaves its band once there's room" {
   var window = Window.new(80, 24)
   window.skip_to(11)
-  before = ice_of(window.app.crystal)
+  before = ice_of(window.crystal())
   _ = window.press(right)
   window.wait(10s)
-  expect ice_of(window.app.crystal) == before
+  expect ice_of(window.crystal()) == before
 
   _ = window.resize(120, 40)
   window.wait(3s)
@@ -200,7 +135,7 @@ test "with a change every 20 seconds, each leaves a band and the flake takes 90 
     window.wait(1s)
   }
 
-  expect window.app.crystal.reach < 11
+  expect window.rings() < 11
 }
 
 test "an arrow at the end of its scale neither hurries the flake nor puts off a band" {
@@ -210,7 +145,7 @@ test "an arrow at the end of its scale neither hurries the flake nor puts off a 
     _ = again.press(up)
     once.wait(gap)
     again.wait(gap)
-    expect cells_of(again.app.crystal) == cells_of(once.app.crystal)
+    expect cells_of(again.crystal()) == cells_of(once.crystal())
   }
 }
 
@@ -221,7 +156,7 @@ test "settings that are passed through don't hurry the flake" {
     window.wait(1s)
   }
 
-  expect window.app.crystal.reach == 0
+  expect window.rings() == 0
 }
 
 test "a new speck doesn't hurry for a change that came before it" {
@@ -230,7 +165,7 @@ test "a new speck doesn't hurry for a change that came before it" {
   window.wait(each(0s, 5s))
   _ = window.press("n")
   window.wait(3s)
-  expect window.app.crystal.reach == 0
+  expect window.rings() == 0
 }
 
 test "frost shows the tint that the next ice will have" {
@@ -268,15 +203,15 @@ test "f hurries the flake along, until it's pressed again" {
 
   _ = window.press("f")
   window.wait(30s)
-  expect window.text().contains("Fully grown") and window.app.crystal.reach == 11
+  expect window.text().contains("Fully grown") and window.rings() == 11
 }
 
 test "n starts again from a speck, in the same weather" {
   var window = Window.new(80, 24)
   window.wait(5s)
   screen = window.press("{down} n")
-  expect screen.contains("Growing") and window.app.crystal.reach == 0
-  expect window.app.crystal.at(Hex { q: 0, r: 0 }) == :ice(Weather { humidity: :fair })
+  expect screen.contains("Growing") and window.rings() == 0
+  expect window.crystal().at(Hex { q: 0, r: 0 }) == :ice(Weather { humidity: :fair })
 }
 
 test "n keeps the speed and the vapor view, whichever are on" {
@@ -297,34 +232,23 @@ test "n grows a different flake each time" {
   for _ in 0..4 {
     _ = window.press("ny")
     for _ in 0..300 { window.app.tick(11) }
-    flakes.add(sketch.text(window.app.crystal))
+    flakes.add(sketch.text(window.crystal()))
   }
 
   expect flakes.size > 1
 }
 
-const asks_to_discard = "Unsaved flake: y discards it"
-const asks_to_open = "Unsaved flake: y replaces it"
-const asks_to_quit = "Unsaved flake: y quits"
-
-fn paused_at(rings: Size) -> Window {
-  var window = Window.new(80, 24)
-  window.skip_to(rings)
-  _ = window.press(" ")
-  window
-}
-
 test "n asks before it discards an unsaved flake" {
   var window = paused_at(5)
-  flake = window.flake(80, 24)
-  expect window.press("n").contains(asks_to_discard) and window.flake(80, 24) == flake
+  flake = window.ice_on_screen()
+  expect window.press("n").contains(asks_to_discard) and window.ice_on_screen() == flake
   window.wait(5s)
   expect window.text().contains("Paused")
 
   screen = window.press("nvn")
   expect screen.contains("~ ~ ~") and screen.contains(asks_to_discard)
-  expect window.flake(80, 24) == flake
-  expect window.press("y").contains("Growing") and window.app.crystal.reach == 0
+  expect window.ice_on_screen() == flake
+  expect window.press("y").contains("Growing") and window.rings() == 0
   _ = window.press("q")
   expect window.session.has_quit()
 }
@@ -351,16 +275,16 @@ test "q asks before it quits, unless a save holds all of the flake" {
 test "n and then q asks about quitting" {
   var window = Window.new(80, 24)
   window.skip_to(5)
-  flake = window.flake(80, 24)
+  flake = window.ice_on_screen()
   expect window.press("nq").contains(asks_to_quit)
-  expect not window.session.has_quit() and window.flake(80, 24) == flake
+  expect not window.session.has_quit() and window.ice_on_screen() == flake
 }
 
 test "n and q act at once up to three rings, and ask from four" {
   (rings, key) = (each(3, 4), each("n", "q"))
   var window = paused_at(rings)
   expect window.press(key).contains("Unsaved flake") == (rings == 4)
-  expect (window.session.has_quit() or window.app.crystal.reach == 0) == (rings == 3)
+  expect (window.session.has_quit() or window.rings() == 0) == (rings == 3)
 }
 
 test "a save holds the flake until any cell freezes, even one that adds no ring" {
@@ -368,20 +292,20 @@ test "a save holds the flake until any cell freezes, even one that adds no ring"
   _ = window.press(keys_for(Weather { humidity: :arid, temperature: :mild }))
   window.skip_to(5)
   _ = window.press("s")
-  saved = ice_of(window.app.crystal)
-  while ice_of(window.app.crystal) == saved {
+  saved = ice_of(window.crystal())
+  while ice_of(window.crystal()) == saved {
     expect window.app.is_saved
     window.wait(tick_period)
   }
 
-  expect window.app.crystal.reach == 5 and window.press("q").contains(asks_to_quit)
+  expect window.rings() == 5 and window.press("q").contains(asks_to_quit)
 }
 
 test "the flake grows on under a question" {
   var window = paused_at(5)
   _ = window.press(" fn")
   window.wait(3900ms)
-  expect window.text().contains(asks_to_discard) and window.app.crystal.reach > 5
+  expect window.text().contains(asks_to_discard) and window.rings() > 5
 }
 
 test "a question that's asked afresh has four seconds of its own" {
@@ -399,7 +323,7 @@ test "a question lapses even if no frame is drawn meanwhile" {
   var window = paused_at(5)
   _ = window.press("n")
   window.session.advance(5s)
-  expect window.press("y").contains("Paused") and window.app.crystal.reach == 5
+  expect window.press("y").contains("Paused") and window.rings() == 5
 }
 
 test "y does nothing unless a question is standing, and answers only the latest" {
@@ -409,10 +333,10 @@ test "y does nothing unless a question is standing, and answers only the latest"
   _ = window.press("n")
   window.wait(5s)
   expect window.press("y") == screen
-  expect window.press("nvy").contains("~ ~ ~") and window.app.crystal.reach == 6
+  expect window.press("nvy").contains("~ ~ ~") and window.rings() == 6
 
   _ = window.press("qny")
-  expect window.app.crystal.reach == 0 and not window.session.has_quit()
+  expect window.rings() == 0 and not window.session.has_quit()
 }
 
 test "each question is shown whole at 30x8" {
@@ -429,18 +353,18 @@ test "holding n, q or Enter down only asks, until y answers" {
   (first_keys, key, words) =
     each(("", "n", asks_to_discard), ("", "q", asks_to_quit), ("a", enter, asks_to_open))
   var window = paused_at(6)
-  flake = tints_of(window.app.crystal)
+  flake = tints_of(window.crystal())
   _ = window.press(first_keys)
   window.hold(key, 6s)
-  expect not window.session.has_quit() and window.app.crystal.reach == 6
-  expect tints_of(window.app.crystal) == flake and window.status_line() == words
+  expect not window.session.has_quit() and window.rings() == 6
+  expect tints_of(window.crystal()) == flake and window.status_line() == words
 
   window.wait(3s)
   status = window.status_after("y")
   match key {
-    "n" => expect status.starts_with("Growing") and window.app.crystal.reach == 0
+    "n" => expect status.starts_with("Growing") and window.rings() == 0
     "q" => expect window.session.has_quit()
-    else => expect status == "Paused" and window.app.crystal.reach == 1
+    else => expect status == "Paused" and window.rings() == 1
   }
 }
 
@@ -450,16 +374,16 @@ test "no single key loses an unsaved flake, however often it's pressed" {
   (first_keys, gap) = (each("", "a"), each(0s, 1s, 5s))
   var start = Window.new(40, 12)
   start.skip_to(4)
-  ice = tints_of(start.app.crystal)
+  ice = tints_of(start.crystal())
   for key in keys {
-    var window = Window { app: start.app, session: ui.Session.new((40, 12)) }
+    var window = Window.new(40, 12, start.app)
     _ = window.press(first_keys)
     for _ in 0..4 {
       _ = window.press(key)
       window.session.advance(gap)
     }
 
-    expect not window.session.has_quit() and tints_of(window.app.crystal) == ice
+    expect not window.session.has_quit() and tints_of(window.crystal()) == ice
   }
 }
 
@@ -474,8 +398,8 @@ test "a crystal outlasts a small window, and then grows on" {
   var window = Window.new(80, 24)
   _ = window.press("f")
   window.wait(12s)
-  before = sketch.text(window.app.crystal)
-  expect 5 <= window.app.crystal.reach < 11
+  before = sketch.text(window.crystal())
+  expect 5 <= window.rings() < 11
 
   expect window.resize(40, 10).contains("Shown reduced")
   for (columns, rows) in [(40, 10), (3, 50), (50, 2), (1, 1), (0, 0)] {
@@ -484,10 +408,10 @@ test "a crystal outlasts a small window, and then grows on" {
   }
 
   _ = window.resize(80, 24)
-  reach = window.app.crystal.reach
-  expect window.flake(80, 24) == read_drawing(before, 2 * reach, reach)
+  reach = window.rings()
+  expect window.ice_on_screen() == read_drawing(before, 2 * reach, reach)
   window.wait(5s)
-  expect window.app.crystal.reach > reach
+  expect window.rings() > reach
 }
 
 test "a fully grown flake is on the screen at full size, and nearly touches its edges" {
@@ -498,9 +422,9 @@ test "a fully grown flake is on the screen at full size, and nearly touches its 
   window.wait(30s)
   expect window.text().contains("Fully grown")
 
-  reach = window.app.crystal.reach
-  saved = read_drawing(sketch.text(window.app.crystal), 2 * reach, reach)
-  expect window.flake(columns, rows) == saved
+  reach = window.rings()
+  saved = read_drawing(sketch.text(window.crystal()), 2 * reach, reach)
+  expect window.ice_on_screen() == saved
   expect columns - (4 * reach + 1) < 4 or rows - (2 * reach + 1) < 5
 }
 
@@ -515,7 +439,7 @@ test "whatever the watcher does, the screen shows a sixfold flake and no ice is 
   var window = Window.new(80, 24), size: (Size, Size) = (80, 24)
   _ = window.press("f")
   for fiddle in fiddles {
-    before = window.app.crystal
+    before = copy window.crystal()
     match fiddle {
       :press(number) => _ = window.press([up, down, left, right, " ", "v", "f", "?"][number])
       :resize(columns, rows) => {
@@ -526,9 +450,9 @@ test "whatever the watcher does, the screen shows a sixfold flake and no ice is 
     }
 
     window.wait(tick_period)
-    expect ice_of(before).all(hex => window.app.crystal.at(hex) == before.at(hex))
+    expect ice_of(before).all(hex => window.crystal().at(hex) == before.at(hex))
 
-    cells = window.flake(size.0, size.1)
+    cells = window.ice_on_screen()
     expect looks_sixfold(cells) and (size.0 == 0 or cells.has(Hex { q: 0, r: 0 }))
   }
 }
@@ -537,7 +461,6 @@ type RoomyColumns = Int where 5 <= it <= 90
 type RoomyRows = Int where 6 <= it <= 26
 type ArrowNumber = Int where 0 <= it < 4
 type TicksLeftAlone = Int where 0 <= it <= 400
-type Interruption = pause | no_room
 
 // A change of weather, and what goes on around it.
 data Spell {
@@ -545,23 +468,6 @@ data Spell {
   arrow: ArrowNumber,
   interruption: Interruption?,  // before each half second of growing
   is_busy: Bool,                // so that it draws only two frames a second
-}
-
-// Keeps the flake from growing for a while.
-fn Window.interrupt(edit self, interruption: Interruption) {
-  frame = @frame()
-  match interruption {
-    :pause => {
-      _ = @press(" ")
-      @wait(300ms)
-      _ = @press(" ")
-    }
-    :no_room => {
-      _ = @resize(1, 1)
-      @wait(300ms)
-      _ = @resize(frame.columns, frame.rows)
-    }
-  }
 }
 
 test "any weather that's held for three seconds of growing leaves a band" (
@@ -582,7 +488,7 @@ test "any weather that's held for three seconds of growing leaves a band" (
     weather_before = window.app.weather
     _ = window.press([up, down, left, right][spell.arrow])
     weather = window.app.weather
-    if weather == weather_before or window.app.crystal.reach == room { continue }
+    if weather == weather_before or window.rings() == room { continue }
 
     ice_before = window.ice_in(weather).size
     for _ in 0..6 {
@@ -598,8 +504,8 @@ test "s saves the whole flake, even from a small window, and says so for a while
   var window = Window.new(80, 24)
   _ = window.press("f")
   window.wait(12s)
-  on_screen = window.flake(80, 24)
-  reach = window.app.crystal.reach
+  on_screen = window.ice_on_screen()
+  reach = window.rings()
 
   _ = window.resize(40, 8)
   expect window.press("s").contains("Saved snowflake-1.txt")
@@ -612,7 +518,7 @@ test "s saves the whole flake, even from a small window, and says so for a while
 test "s saves the weather and the bands too" {
   var window = Window.new(80, 24)
   _ = window.press(right)
-  while window.app.crystal.reach == 0 { window.wait(tick_period) }
+  while window.rings() == 0 { window.wait(tick_period) }
   _ = window.press(" s")
   expect io.read_text("snowflake-1.txt") == example_save
 }
@@ -644,7 +550,7 @@ test "s makes a file exactly when the flake's last save doesn't hold what it wou
       :colder => _ = window.press(left)
       :new_ice => {
         window.app.is_paused = false
-        window.skip_to(window.app.crystal.reach + 1)
+        window.skip_to(window.rings() + 1)
       }
       :new_speck | :opened => {
         _ = window.press(if change is :opened { "a{enter}" } else { "n" })
@@ -654,7 +560,7 @@ test "s makes a file exactly when the flake's last save doesn't hold what it wou
       :edited => if last_name is some(name) { io.append_lines("./{name}", "\n") }
     }
 
-    text = save_format.text(window.app.crystal, window.app.weather)
+    text = save_format.text(window.crystal(), window.app.weather)
     var files = copy Fs.files
     status = window.status_after("s")
     if last_name is some(name) and files.get(name) is some(held) and held == text.bytes {
@@ -744,13 +650,13 @@ test "an unsaved flake of more than three rings goes only at y, within four seco
   window.skip_to(rings)
   window.app.is_fast = is_fast
   for move in moves {
-    ice = ice_of(window.app.crystal)
+    ice = ice_of(window.crystal())
     var answered: Text? = none  // the question that's answered, or that had no need to be asked
     match move {
       :n | :q => {
         words = if move is :n { asks_to_discard } else { asks_to_quit }
         question = words
-        if window.app.crystal.reach <= 3 or ice == saved_ice { answered = question.take() }
+        if window.rings() <= 3 or ice == saved_ice { answered = question.take() }
         age = 0s
         _ = window.press(if move is :n { "n" } else { "q" })
       }
@@ -777,10 +683,10 @@ test "an unsaved flake of more than three rings goes only at y, within four seco
     expect window.session.has_quit() == (answered == asks_to_quit)
     if window.session.has_quit() { return }
     if answered == asks_to_discard {
-      expect window.app.crystal.reach == 0
+      expect window.rings() == 0
       saved_ice = []
     } else {
-      expect ice.all(hex => window.app.crystal.is_ice(hex))
+      expect ice.all(hex => window.crystal().is_ice(hex))
     }
 
     screen = window.text()
@@ -811,9 +717,9 @@ test "a small window always lists q, and ? brings the other keys into view" {
 
   _ = window.press("f")
   window.wait(30s)
-  expect window.text().contains("Fully grown") and window.app.crystal.reach == rings
-  saved = read_drawing(sketch.text(window.app.crystal), 2 * rings, rings)
-  expect window.flake(columns, rows) == saved
+  expect window.text().contains("Fully grown") and window.rings() == rings
+  saved = read_drawing(sketch.text(window.crystal()), 2 * rings, rings)
+  expect window.ice_on_screen() == saved
 }
 
 // The keys whose entries are on a screen in full. Below the sky, the arrows stand by the weather.
@@ -853,27 +759,6 @@ test "from 30x8 up, q is always listed, nothing is cut short, and ? goes round a
 
     expect screen == first and seen.size == 10
   }
-}
-
-fn Window.status_line(edit self) -> Text { (@text().lines().last() else "").trim() }
-
-// The status line after these keys.
-fn Window.status_after(edit self, keys: Str) -> Text {
-  _ = @press(keys)
-  @status_line()
-}
-
-// The rows of the left panel that have anything in them, each with its color.
-fn Window.left_panel(edit self) -> List<(Text, tui.Color)> {
-  frame = @frame()
-  characters = read_screen(frame, 0, 0)
-  var rows = List<(Text, tui.Color)>()
-  for row, line in frame.text().lines().first_items(frame.rows - 1) {
-    words = line.char_list().first_items(17).map(glyph => "{glyph}").join("")
-    if not words.is_blank() { rows.push((words.trim(), characters[(1, row)].1.color)) }
-  }
-
-  rows
 }
 
 test "with no saves, a says so for four seconds, and the speck grows on" {
@@ -930,20 +815,20 @@ test "the arrows browse by number, and each a lists the folder afresh" {
   expect window.status_after(left) == "snowflake-9.txt (2 of 3)"
   expect window.status_after("asa") == "snowflake-10.txt (4 of 4)"
   expect window.status_after(left.repeat(each(3, 4))) == "snowflake-1.txt (1 of 4)"
-  expect window.flake(80, 24).size == 1
+  expect window.ice_on_screen().size == 1
 }
 
 test "other keys do nothing in the album, and a band that was owed still comes" {
   put_save(1)
   var window = paused_at(5)
-  flake = cells_of(window.app.crystal)
+  flake = cells_of(window.crystal())
   album_screen = window.press("{right}a")
   expect window.press("nns{up} vfl") == album_screen
   window.wait(30s)
 
   screen = window.press("a")
   expect screen.contains("Paused") and screen.contains("Humidity 90%") and screen.contains("-11°C")
-  expect cells_of(window.app.crystal) == flake and Fs.files.size == 1
+  expect cells_of(window.crystal()) == flake and Fs.files.size == 1
 
   _ = window.press(" ")
   window.wait(3s)
@@ -954,12 +839,12 @@ test "a flake that isn't paused waits while the album is shown, and then grows o
   put_save(1)
   var window = Window.new(80, 24)
   window.skip_to(5)
-  flake = cells_of(window.app.crystal)
+  flake = cells_of(window.crystal())
   _ = window.press(each("a", "{right}a"))
   window.wait(30s)
-  expect window.status_after("a").starts_with("Growing") and cells_of(window.app.crystal) == flake
+  expect window.status_after("a").starts_with("Growing") and cells_of(window.crystal()) == flake
   window.wait(30s)
-  expect window.app.crystal.reach > 5
+  expect window.rings() > 5
 }
 
 test "q in the album asks about my own flake" {
@@ -988,7 +873,7 @@ test "a refused file keeps its place, with an empty sky" {
   keys_row = window.text().lines().find_last_where(line => line.contains("q quit"))
   screen = window.press("a")
   expect window.status_line() == "Can't open snowflake-2.txt"
-  expect window.flake(columns, rows).is_empty() and not screen.contains("°C")
+  expect window.ice_on_screen().is_empty() and not screen.contains("°C")
   expect read_screen(window.frame(), 0, 0).all((_, (_, style)) => style.background == night.color())
   if columns == 40 {
     expect screen.lines().find_where(line => line.contains("q quit")) == keys_row
@@ -1013,7 +898,7 @@ test "a flake that's saved and opened another day looks the same, saves the same
   expect screen.contains("Paused")
     and screen.contains("Humidity 60%")
     and screen.contains("at -2°C")
-  expect second.flake(80, 24) == first.flake(80, 24)
+  expect second.ice_on_screen() == first.ice_on_screen()
   expect read_strokes(second.frame(), 39, 11) == read_strokes(first.frame(), 39, 11)
 
   _ = second.press("s")
@@ -1022,8 +907,8 @@ test "a flake that's saved and opened another day looks the same, saves the same
   _ = second.resize(120, 40)
   _ = second.press(" f")
   second.wait(20s)
-  expect second.status_line().starts_with("Fully grown") and second.app.crystal.reach == 19
-  expect tints_of(first.app.crystal).all(((hex, cell)) => second.app.crystal.at(hex) == cell)
+  expect second.status_line().starts_with("Fully grown") and second.rings() == 19
+  expect tints_of(first.crystal()).all(((hex, cell)) => second.crystal().at(hex) == cell)
 }
 
 test "Enter asks before it discards an unsaved flake, and the opened one counts as saved" {
@@ -1035,8 +920,8 @@ test "Enter asks before it discards an unsaved flake, and the opened one counts 
   expect window.status_after("{left}{enter}") == asks_to_open
   window.wait(4s)
   expect window.status_line() == "snowflake-1.txt (1 of 2)"
-  expect window.status_after(enter) == asks_to_open and window.app.crystal.reach == 5
-  expect window.status_after("y") == "Paused" and window.app.crystal.reach == 1
+  expect window.status_after(enter) == asks_to_open and window.rings() == 5
+  expect window.status_after("y") == "Paused" and window.rings() == 1
   _ = window.press("q")
   expect window.session.has_quit()
 }
@@ -1078,7 +963,7 @@ test "opening hurries nothing, even if the flake before was owed a band, but a n
   window.wait(each(0s, 5s))
   _ = window.press("a{enter} ")
   window.wait(3s)
-  expect ice_of(window.app.crystal) == ice_of(grown(5, Weather {}))
+  expect ice_of(window.crystal()) == ice_of(grown(5, Weather {}))
 
   _ = window.press(left)
   window.wait(3s)
@@ -1128,7 +1013,7 @@ test "a small window shows a large save reduced, pages the album's keys, and ope
   _ = large.press("s")
 
   var window = Window.new(30, 8), screens: List<Text> = [window.press("a")]
-  cells = window.flake(30, 8)
+  cells = window.ice_on_screen()
   expect cells.size > 6 and looks_sixfold(cells)
   for _ in 0..3 { screens.push(window.press("?")) }
   expect screens.all(screen => screen.contains("q quit"))
@@ -1172,14 +1057,14 @@ test "whatever is pressed in the album, no file changes, and only Enter and y ta
   var window = Window.new(40, 12), number = 3, is_asking = false
   window.skip_to(4)
   window.app.is_paused = is_paused
-  flake = cells_of(window.app.crystal)
+  flake = cells_of(window.crystal())
   _ = window.press("a")
   for (key_number, then_waits) in presses {
     key = [enter, enter, "y", "y", left, left, right, "?", up, down, " ", "n", "s", "f"][key_number]
     status = window.status_after(key)
     expect Fs.files == files
     if key == "y" and is_asking {
-      expect status == "Paused" and window.app.crystal.reach == 1
+      expect status == "Paused" and window.rings() == 1
       return
     }
 
@@ -1200,12 +1085,9 @@ test "whatever is pressed in the album, no file changes, and only Enter and y ta
   }
 
   _ = window.press("a")
-  expect cells_of(window.app.crystal) == flake and window.app.weather == Weather {}
+  expect cells_of(window.crystal()) == flake and window.app.weather == Weather {}
   expect window.app.is_paused == is_paused and not window.app.is_fast and not window.app.is_saved
 }
-
-const stays_grown = "Fully grown: s saves it, and n starts another"
-const starts_soon = "Fully grown: another starts soon"
 
 test "l turns looping on, and off again" {
   var window = Window.new(80, 24)
@@ -1215,9 +1097,9 @@ test "l turns looping on, and off again" {
   expect window.status_after("l") == "Growing feathery branches, fast"
 
   window.skip_to(11)
-  flake = cells_of(window.app.crystal)
+  flake = cells_of(window.crystal())
   window.wait(1m)
-  expect window.status_line() == stays_grown and cells_of(window.app.crystal) == flake
+  expect window.status_line() == stays_grown and cells_of(window.crystal()) == flake
   expect Fs.files.is_empty()
 }
 
@@ -1240,35 +1122,12 @@ test "l withdraws a question" {
   expect window.status_after("nl") == "Paused" and window.status_after("n") == asks_to_discard
 }
 
-// The program after these keys, at the moment that its flake fills the window.
-fn fully_grown(keys: Str, columns: Size = 80, rows: Size = 24) -> Window {
-  var window = Window.new(columns, rows)
-  _ = window.press(keys)
-  window.skip_to(Layout(columns, rows).room)
-  _ = window.text()
-  window
-}
-
-// Checks that neither the flake nor the folder changes for this long.
-fn Window.expect_to_stay(edit self, time: Duration) {
-  (flake, files) = (cells_of(@app.crystal), copy Fs.files)
-  @wait(time)
-  expect cells_of(@app.crystal) == flake and Fs.files == files
-}
-
-// Checks that a speck takes the flake's place after just this long.
-fn Window.expect_speck_after(edit self, time: Duration) {
-  @expect_to_stay(time - tick_period)
-  @wait(tick_period)
-  expect @app.crystal.reach == 0
-}
-
 test "looping saves a fully grown flake after ten seconds, and starts a speck in other weather" {
   var window = Window.new(80, 24)
   _ = window.press("lfv")
-  while window.app.crystal.reach < 11 { window.wait(tick_period) }
+  while window.rings() < 11 { window.wait(tick_period) }
   expect window.status_line() == starts_soon
-  flake = tints_of(window.app.crystal)
+  flake = tints_of(window.crystal())
   window.expect_speck_after(10s)
   expect window.status_line() == "Saved snowflake-1.txt" and window.text().contains("~ ~ ~")
   expect tints_of(read_save(1).crystal) == flake
@@ -1298,7 +1157,7 @@ test "looping doesn't save a flake again, and neither s nor a nudge puts it off"
 
   // The speck isn't owed a band.
   window.wait(2s)
-  expect window.app.crystal.reach == 0
+  expect window.rings() == 0
 }
 
 test "the ten seconds begin afresh after a pause or the album, however brief" {
@@ -1339,7 +1198,7 @@ test "an opened flake waits while it's paused, and looping doesn't save it again
 test "looping saves a flake from four rings up" {
   (rows, rings) = each((8, 3), (10, 4))
   var window = fully_grown("l", 80, rows)
-  expect window.app.crystal.reach == rings
+  expect window.rings() == rings
   window.expect_speck_after(10s)
   expect Fs.files.is_empty() == (rings == 3)
 }
@@ -1348,9 +1207,9 @@ test "in a window with room for two rings, one flake follows another and none is
   var window = Window.new(30, 8), speck_count = 0
   _ = window.press("l")
   for _ in 0..300 {
-    was_grown = window.app.crystal.reach == 2
+    was_grown = window.rings() == 2
     window.wait(1s)
-    if was_grown and window.app.crystal.reach == 0 { speck_count += 1 }
+    if was_grown and window.rings() == 0 { speck_count += 1 }
   }
 
   expect speck_count >= 3 and Fs.files.is_empty()
@@ -1371,7 +1230,7 @@ test "a flake whose save fails stays, and looping tries again every ten seconds"
 
 test "wherever a save fails, looping neither loses the flake nor saves it twice" {
   var window = fully_grown("l", 80, 10)
-  flake = tints_of(window.app.crystal)
+  flake = tints_of(window.crystal())
   Fs.failing_calls = [each(0..20)]
   _ = window.press(each("", "s"))
   window.wait(30s, frame_time: 1s)
@@ -1429,7 +1288,7 @@ test "wherever a save fails, the line tells the truth about the folder and about
   // The first name may be taken, even by this very text, or be one that can't be looked up.
   match each("free", "same text", "folder", "denied") {
     "same text" => {
-      text = save_format.text(window.app.crystal, window.app.weather)
+      text = save_format.text(window.crystal(), window.app.weather)
       Fs.files["snowflake-1.txt"] = text.into_bytes()
     }
     "folder" => Fs.folders["snowflake-1.txt"] = true
@@ -1475,7 +1334,7 @@ test "looping leaves a reduced flake alone, and a flake that gets more room grow
   _ = window.resize(100, 26)
   window.wait(tick_period)
   expect window.status_line().starts_with("Growing")
-  while window.app.crystal.reach < 12 { window.wait(tick_period) }
+  while window.rings() < 12 { window.wait(tick_period) }
   window.expect_speck_after(10s)
   expect read_save(1).crystal.reach == 12
 }
@@ -1484,8 +1343,8 @@ test "while looping, a window that shrinks around a flake doesn't lose it" {
   (rings, rows) = each((0, 3), (1, 4), (3, 8), (4, 10))
   var window = Window.new(80, 24)
   _ = window.press("l")
-  while window.app.crystal.reach < rings { window.wait(tick_period) }
-  flake = tints_of(window.app.crystal)
+  while window.rings() < rings { window.wait(tick_period) }
+  flake = tints_of(window.crystal())
   _ = window.resize(80, rows)
   expect Layout(80, rows).room == rings
   if rings == 4 {
@@ -1497,5 +1356,5 @@ test "while looping, a window that shrinks around a flake doesn't lose it" {
   window.expect_to_stay(1m)
   expect window.status_line() == stays_grown
   _ = window.resize(80, 24)
-  expect window.status_line().ends_with(", looping") and tints_of(window.app.crystal) == flake
+  expect window.status_line().ends_with(", looping") and tints_of(window.crystal()) == flake
 }
