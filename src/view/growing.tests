@@ -1,10 +1,13 @@
-import system { FakeDisk, FsError }
-import ./helpers/crystals { ice_of }
-import ./helpers/keys { down, left, right, up }
-import ./helpers/screens { looks_sixfold, read_drawing }
-import ./helpers/windows { Window }
-import ./hex { Hex }
-import ./sketch
+// A flake growing in its window: its pace, pausing, the vapor, starting again and resizing.
+import system { FakeDisk }
+import ../app { tick_period }
+import ../hex { Hex }
+import ../sketch
+import ../weather { Weather }
+import ../helpers/crystals { ice_of }
+import ../helpers/keys { down, left, right, up }
+import ../helpers/screens { looks_sixfold, read_drawing }
+import ../helpers/windows { Window }
 
 with Fs, Disk, FileInfo, FileControl = FakeDisk.new()
 
@@ -53,6 +56,13 @@ test "f hurries the flake along, until it's pressed again" {
   expect window.text().contains("Fully grown") and window.rings() == 11
 }
 
+test "v reveals the vapor, and then hides it" {
+  var window = Window.new(80, 24)
+  before = window.text()
+  expect not before.contains("~") and window.press("v").contains("~ ~ ~")
+  expect window.press("v") == before
+}
+
 test "n starts again from a speck, in the same weather" {
   var window = Window.new(80, 24)
   window.wait(5s)
@@ -83,13 +93,6 @@ test "n grows a different flake each time" {
   }
 
   expect flakes.size > 1
-}
-
-test "v reveals the vapor, and then hides it" {
-  var window = Window.new(80, 24)
-  before = window.text()
-  expect not before.contains("~") and window.press("v").contains("~ ~ ~")
-  expect window.press("v") == before
 }
 
 test "a crystal outlasts a small window, and then grows on" {
