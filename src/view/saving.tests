@@ -12,6 +12,9 @@ import ../helpers/windows { Window, fully_grown, paused_at, starts_soon, stays_g
 
 with Fs, Disk, FileInfo, FileControl = FakeDisk.new()
 
+const fails_in_doubt = "Save in doubt: the system reported an error"
+const held_by_doubt = "Save in doubt: press s or n"
+
 test "s saves the whole flake, even from a small window, and says so for a while" {
   var window = Window.new(80, 24)
   _ = window.press("f")
@@ -169,45 +172,37 @@ test "wherever a save fails, looping neither loses the flake nor saves it twice"
   expect tints_of(read_save(1).crystal) == flake
 }
 
-test "after a failed save that left its file, looping waits for a key or for new ice" {
-  var window = fully_grown("l", 80, 10)
+test "a save that fails after its file appears is in doubt, and looping waits for a key or new ice" {
+  (rows, rings) = each((10, 4), (24, 11))
+  var window = fully_grown("l", 80, rows)
   Fs.syncs_before_failure = 1
   window.wait(10s)
-  expect window.status_line().starts_with("Save in doubt: ") and Fs.files.size == 1
+  expect window.status_line() == fails_in_doubt and Fs.files.size == 1
   Fs.syncs_before_failure = none
-  window.expect_to_stay(30s)
-  expect window.status_line() == "Save in doubt: press s or n"
+  window.expect_to_stay(3900ms)
+  expect window.status_line() == fails_in_doubt
+  window.expect_to_stay(1m)
+  expect window.status_line() == held_by_doubt and io.list_names(".") == ["snowflake-1.txt"]
 
-  match each("s", "ny", "more room") {
-    "more room" => {
-      _ = window.resize(80, 12)
-      window.skip_to(5)
+  match each("save", "stop looping first", "start again", "more room") {
+    "save" => expect window.status_after("s") == "Saved snowflake-2.txt"
+    "stop looping first" => {
+      expect window.status_after("l") == stays_grown
+      expect window.status_after("ls") == "Saved snowflake-2.txt"
     }
-    keys => {
-      _ = window.press(keys)
-      window.skip_to(4)
+    "start again" => {
+      _ = window.press("ny")
+      window.skip_to(rings)
+    }
+    else => {
+      _ = window.resize(100, rows + 2)
+      window.skip_to(rings + 1)
     }
   }
 
   _ = window.text()
   window.expect_speck_after(10s)
   expect Fs.files.size == 2
-}
-
-test "a save that fails after its file appears is in doubt, and looping says that it waits" {
-  var window = fully_grown("l")
-  Fs.syncs_before_failure = 1
-  window.wait(10s)
-  Fs.syncs_before_failure = none
-  window.expect_to_stay(3900ms)
-  expect window.status_line() == "Save in doubt: the system reported an error"
-  window.expect_to_stay(1m)
-  expect window.status_line() == "Save in doubt: press s or n"
-  expect io.list_names(".") == ["snowflake-1.txt"]
-
-  expect window.status_after("l") == stays_grown
-  expect window.status_after("ls") == "Saved snowflake-2.txt"
-  window.expect_speck_after(10s)
 }
 
 test "wherever a save fails, the line tells the truth about the folder and about looping" {
@@ -239,6 +234,5 @@ test "wherever a save fails, the line tells the truth about the folder and about
 
   expect news.starts_with(if has_new_file { "Save in doubt: " } else { "Not saved: " })
   window.wait(4s, frame_time: 1s)
-  expect window.status_line()
-    == if has_new_file { "Save in doubt: press s or n" } else { starts_soon }
+  expect window.status_line() == if has_new_file { held_by_doubt } else { starts_soon }
 }
