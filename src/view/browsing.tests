@@ -200,6 +200,18 @@ test "a flake that's saved and opened another day looks the same, saves the same
   expect tints_of(first.crystal()).all(((hex, cell)) => second.crystal().at(hex) == cell)
 }
 
+test "Enter opens the flake that's shown, even if its file has been overwritten since" {
+  put_save(1)
+  var window = Window.new(80, 24)
+  _ = window.press("a")
+  shown = window.ice_on_screen()
+  put_save(1, "hello")
+  expect window.status_after(enter) == "Paused" and window.ice_on_screen() == shown
+  expect window.status_after("s") == "Saved snowflake-2.txt"
+  expect io.read_text("snowflake-2.txt") == example_save
+  expect window.status_after("a{left}") == "Can't open snowflake-1.txt"
+}
+
 test "opening keeps the speed and the vapor view" {
   put_save(1)
   (is_fast, shows_vapor) = (each(false, true), each(false, true))

@@ -97,3 +97,18 @@ test "from 30x8 up, the album always lists q, cuts nothing short, and ? goes rou
     expect seen.size == 3
   }
 }
+
+test "my own keys stay at their page during a look through the album, whose keys start afresh" {
+  put_save(1)
+  var window = Window.new(30, 8)
+  expect window.text().lines()[6].trim() == "space pause  ? more  q quit"
+  for (key, entry) in [
+    ("?", "v vapor"),
+    ("a", "←→ browse"),
+    ("?", "enter open"),
+    ("a", "v vapor"),
+    ("a", "←→ browse"),
+  ] {
+    expect window.press(key).lines()[6].trim().starts_with(entry)
+  }
+}

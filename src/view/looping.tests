@@ -7,7 +7,7 @@ import ../palette { tint }
 import ../save_format
 import ../weather { Weather }
 import ../helpers/crystals { cells_of, grown, tints_of }
-import ../helpers/keys { enter, right }
+import ../helpers/keys { enter, keys_for, right }
 import ../helpers/saves { put_save, read_save }
 import ../helpers/screens { read_strokes }
 import ../helpers/windows { Window, fully_grown, starts_soon, stays_grown }
@@ -173,4 +173,22 @@ test "while looping, a window that shrinks around a flake doesn't lose it" {
   expect window.status_line() == stays_grown
   _ = window.resize(80, 24)
   expect window.status_line().ends_with(", looping") and tints_of(window.crystal()) == flake
+}
+
+test "a small flake that once filled a window goes unsaved, though it has gained a band since" {
+  plates = Weather { humidity: :arid, temperature: :mild }
+  var window = fully_grown("l", 80, 8)
+  _ = window.press(" ")
+  _ = window.resize(80, 24)
+  _ = window.press(keys_for(plates))
+  window.wait(2s)
+  _ = window.press(" ")
+  window.wait(300ms)
+  _ = window.press(" ")
+  expect window.rings() == 3 and not window.ice_in(plates).is_empty()
+
+  _ = window.resize(80, 8)
+  expect window.status_after(" ") == starts_soon
+  window.expect_speck_after(10s)
+  expect Fs.files.is_empty()
 }

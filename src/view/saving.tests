@@ -205,6 +205,24 @@ test "a save that fails after its file appears is in doubt, and looping waits fo
   expect Fs.files.size == 2
 }
 
+test "while every save is in doubt, each s makes a file, and looping makes no more" {
+  var window = fully_grown("l", 60, 12)
+  Fs.syncs_before_failure = 1
+  window.wait(15s)
+  expect window.status_line() == held_by_doubt and Fs.files.size == 1
+  expect window.status_after(" ") == "Paused" and window.status_after(" ") == held_by_doubt
+
+  for _ in 0..2 {
+    Fs.syncs_before_failure = 1
+    expect window.status_after("s") == fails_in_doubt
+  }
+
+  expect Fs.files.size == 3
+  Fs.syncs_before_failure = 1
+  window.expect_to_stay(11s)
+  expect window.status_line() == held_by_doubt
+}
+
 test "wherever a save fails, the line tells the truth about the folder and about looping" {
   set_time_limit(120s)
   var window = fully_grown("l", 80, 10)
