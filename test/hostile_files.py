@@ -1,9 +1,8 @@
 #!/usr/bin/env python3
 # Shows the built program, PROGRAM, the files that a fake disk can't: the largest flake that opens,
 # with every line padded, huge files, a named pipe and links. None may crash or hang it.
-import fcntl, os, pty, random, select, struct, termios, time
-
-REDRAW = "\x0c"
+import os, random, time
+from terminals import ENTER, LEFT, Terminal
 
 
 def solid_flake(rings):
@@ -29,13 +28,9 @@ def write(name, contents):
 
 
 def press(keys, expected):
-    """Types these keys, and waits until the screen has these words."""
-    os.write(terminal, (keys + REDRAW).encode())
-    start, output = time.monotonic(), b""
-    while expected.encode() not in output:
-        assert time.monotonic() - start < 30, f"it didn't show {expected}"
-        if select.select([terminal], [], [], 1)[0]:
-            output += os.read(terminal, 1 << 16)
+    """Types these keys, and prints how long it took to show these words."""
+    start = time.monotonic()
+    terminal.expect_after(keys, expected)
     print(f"{expected}: {time.monotonic() - start:.2f} s")
 
 
@@ -54,23 +49,17 @@ os.symlink("/dev/zero", "snowflake-9.txt")
 os.symlink("snowflake-10.txt", "snowflake-10.txt")
 write(b"not text \xff", b"")
 
-child, terminal = pty.fork()
-if child == 0:
-    fcntl.ioctl(0, termios.TIOCSWINSZ, struct.pack("HHHH", 24, 80, 0, 0))
-    os.execv(os.environ["PROGRAM"], [os.environ["PROGRAM"]])
-
 try:
-    press("", "Growing")
-    press(" a", "Can't open snowflake-10.txt")
-    for number in range(9, 1, -1):
-        press("\x1b[D", f"Can't open snowflake-{number}.txt")
-    press("\x1b[D", "snowflake-1.txt (1 of 10)")
-    press("\r", "Paused")
-    press("s", "Saved snowflake-11.txt")
-    press("s", "Already in snowflake-11.txt")
+    with Terminal() as terminal:
+        press("", "Growing")
+        press(" a", "Can't open snowflake-10.txt")
+        for number in range(9, 1, -1):
+            press(LEFT, f"Can't open snowflake-{number}.txt")
+        press(LEFT, "snowflake-1.txt (1 of 10)")
+        press(ENTER, "Paused")
+        press("s", "Saved snowflake-11.txt")
+        press("s", "Already in snowflake-11.txt")
     with open("snowflake-11.txt", "rb") as file:
         assert file.read() == largest, "the largest flake changed"
 finally:
-    os.kill(child, 9)
-    os.waitpid(child, 0)
     os.remove("snowflake-7.txt")

@@ -1,54 +1,25 @@
 #!/usr/bin/env python3
 # Runs the built program, PROGRAM, on real terminals that take its output slowly or not at all, and
 # checks that keys still act when they're pressed. The cases run side by side.
-import fcntl, os, pty, select, signal, struct, subprocess, termios, time
+import os, signal
 from concurrent.futures import ThreadPoolExecutor
-
-RIGHT, LEFT = "\x1b[C", "\x1b[D"
-FULL_SPEED = None
+from terminals import CTRL_L, FULL_SPEED, LEFT, RIGHT, Terminal
 
 
-class Link:
-    """A flake of several rings and its vapor, on a terminal that has been slow for a while."""
+class Link(Terminal):
+    """The program in a folder of its own."""
 
-    def __init__(self, folder, columns, rows, bytes_per_second):
+    def __init__(self, folder, columns, rows):
         os.mkdir(folder)
         self.save_path = f"{folder}/snowflake-1.txt"
-        self.terminal, far_end = pty.openpty()
-        fcntl.ioctl(far_end, termios.TIOCSWINSZ, struct.pack("HHHH", rows, columns, 0, 0))
-        self.child = subprocess.Popen(
-            [os.environ["PROGRAM"]],
-            cwd=folder,
-            env={**os.environ, "TERM": "xterm-256color", "COLORTERM": "truecolor"},
-            stdin=far_end,
-            stdout=far_end,
-            start_new_session=True,
-        )
-        os.close(far_end)
-        self.output, self.bytes_per_second = bytearray(), FULL_SPEED
-        self.wait(30, until=lambda: b"Growing" in self.output)
+        super().__init__(columns, rows, folder)
+
+    def grow_and_slow_down(self, bytes_per_second):
+        """Grows several rings, shows the vapor, and has the terminal be slow for a while."""
+        self.wait_for("Growing")
         self.press("f", 8)
         self.bytes_per_second = bytes_per_second
         self.press("fv", 5)
-
-    def wait(self, seconds, until=lambda: False):
-        """Takes output for this long, and returns whether `until` came true first."""
-        end = time.monotonic() + seconds
-        while time.monotonic() < end and not until():
-            size = 1 << 16
-            if self.bytes_per_second is not FULL_SPEED:
-                time.sleep(0.01)
-                size = self.bytes_per_second // 100
-            if size > 0 and select.select([self.terminal], [], [], 0.01)[0]:
-                try:
-                    self.output += os.read(self.terminal, size)
-                except OSError:  # The program has ended.
-                    pass
-        return until()
-
-    def press(self, keys, then_wait=0):
-        os.write(self.terminal, keys.encode())
-        self.wait(then_wait)
 
     def save(self):
         self.press("s")
@@ -74,7 +45,7 @@ def a_question_is_answered(link):
 
 def a_weather_leaves_its_band(link):
     link.child.send_signal(signal.SIGWINCH)  # Neither a resize nor Ctrl-L may hold a key up.
-    link.press("\x0c" + RIGHT, 3.5)
+    link.press(CTRL_L + RIGHT, 3.5)
     link.press(LEFT)
     assert "90% -11C" in link.save(), "the band is missing"
 
@@ -88,13 +59,10 @@ def quitting_is_prompt(link):
     assert link.wait(3, until=lambda: link.child.poll() == 0), "it didn't quit"
 
 
-def run(number, case, *terminal):
-    link = Link(f"case-{number}", *terminal)
-    try:
+def run(number, case, columns, rows, bytes_per_second):
+    with Link(f"case-{number}", columns, rows) as link:
+        link.grow_and_slow_down(bytes_per_second)
         case(link)
-    finally:
-        link.child.kill()
-        link.child.wait()
 
 
 slow, stalled = (200, 56, 10_000), (80, 24, 0)
