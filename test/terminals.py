@@ -2,7 +2,7 @@
 import fcntl, os, pty, select, struct, subprocess, termios, time
 
 PROGRAM = os.environ["PROGRAM"]
-RIGHT, LEFT, ENTER, CTRL_L = "\x1b[C", "\x1b[D", "\r", "\x0c"
+RIGHT, LEFT, ENTER, CTRL_L, CTRL_Z = "\x1b[C", "\x1b[D", "\r", "\x0c", "\x1a"
 FULL_SPEED = None
 
 
@@ -16,10 +16,11 @@ class Terminal:
         self.output, self.bytes_per_second = bytearray(), FULL_SPEED
         self.near_end, far_end = pty.openpty()
         fcntl.ioctl(far_end, termios.TIOCSWINSZ, struct.pack("HHHH", rows, columns, 0, 0))
+        self.first_modes = self.modes()
         self.child = subprocess.Popen(
             command,
             cwd=folder,
-            env={**os.environ, "TERM": "xterm-256color", "COLORTERM": "truecolor"},
+            env={**os.environ, "TERM": "xterm-256color", "COLORTERM": "truecolor", "PS1": "$ "},
             stdin=far_end,
             stdout=far_end,
             stderr=far_end,
@@ -35,6 +36,9 @@ class Terminal:
         self.child.kill()
         os.close(self.near_end)
         self.child.wait()
+
+    def modes(self):
+        return termios.tcgetattr(self.near_end)
 
     def wait(self, seconds, until=lambda: False):
         """Takes output for this long, and returns whether `until` came true first."""
