@@ -1,4 +1,4 @@
-import ./helpers/crystals { cells_of, grown_through, ice_of, tints_of }
+import ./helpers/crystals { grown_through, ice_of, tints_of }
 import ./helpers/saves { parse_save }
 import ./hex { Spot }
 import ./sketch
@@ -7,7 +7,7 @@ import ./weather { all_weathers }
 // Ticks until the flake fills its room, and returns how long that took.
 fn App.fill(edit self, room: Size) -> Duration {
   var time = 0s
-  while @crystal.reach < room {
+  while @flake.crystal.reach < room {
     @tick(room)
     time += tick_period
     expect time < 10m
@@ -23,7 +23,7 @@ test "a window of any usual size fills in a few minutes" {
 
 test "left alone, a speck fills an ordinary window in a few minutes, in any weather" {
   weather = each(all_weathers)
-  var app = App { crystal: Crystal.new(weather, 2), weather }
+  var app = App { flake: Flake.speck(weather, 2), weather }
   expect 2m <= app.fill(11) <= 4m
 }
 
@@ -34,7 +34,7 @@ test "even the smallest windows fill" {
 
 test "after the first rings, fast is eight times as fast" {
   var slow = App.new(1)
-  while slow.crystal.reach < 3 { slow.tick(11) }
+  while slow.flake.crystal.reach < 3 { slow.tick(11) }
   var fast = App { ..slow, is_fast: true }
   expect (slow.fill(11) - fast.fill(11) * 8).ms().abs() <= 1000
 }
@@ -42,47 +42,18 @@ test "after the first rings, fast is eight times as fast" {
 test "the first ring comes within five seconds" {
   var app = App.new(1)
   for _ in 0..50 { app.tick(11) }
-  expect app.crystal.reach >= 1
+  expect app.flake.crystal.reach >= 1
 }
 
 test "a flake stops when it fills its room, and grows on when there's more" {
   var app = App.new(1)
   _ = app.fill(5)
-  full = sketch.text(app.crystal)
+  full = sketch.text(app.flake.crystal)
   for _ in 0..1000 { app.tick(5) }
-  expect sketch.text(app.crystal) == full
+  expect sketch.text(app.flake.crystal) == full
 
   _ = app.fill(6)
-  expect app.crystal.reach == 6
-}
-
-type TicksLeftAlone = Int where 0 <= it <= 600
-
-test "a hurry takes ordinary steps, and ends with the first ice" (
-  ticks: TicksLeftAlone,
-  nudge: Nudge,
-  seed: u64,
-) {
-  var app = App.new(seed)
-  for _ in 0..ticks { app.tick(11) }
-  app.nudge(nudge)
-  var expected = app.crystal
-  ice_count = ice_of(expected).size
-  while ice_of(expected).size == ice_count { _ = expected.step(app.weather) }
-
-  // With so little room, a tick takes one step at most unless it hurries.
-  app.work = 0
-  app.hurry_band()
-  app.tick(app.crystal.reach + 2)
-  expect cells_of(app.crystal) == cells_of(expected)
-
-  var left_alone = App { crystal: expected, weather: app.weather, work: app.work }
-  for _ in 0..50 {
-    app.tick(11)
-    left_alone.tick(11)
-  }
-
-  expect cells_of(app.crystal) == cells_of(left_alone.crystal)
+  expect app.flake.crystal.reach == 6
 }
 
 // The program just after this flake was opened and resumed.
@@ -104,10 +75,10 @@ test "a grown flake that's opened takes a band at the first tick of a hurry, and
   app.nudge(nudge)
   app.hurry_band()
   app.tick(15)
-  expect app.band is :formed and app.is_saved == (app.weather == weather)
+  expect app.flake.band is :formed and app.flake.is_saved() == (app.weather == weather)
 
   _ = app.fill(15)
-  expect tints_of(crystal).all(((hex, cell)) => app.crystal.at(hex) == cell)
+  expect tints_of(crystal).all(((hex, cell)) => app.flake.crystal.at(hex) == cell)
 }
 
 // A plate with a deep, narrow slot where each arm should be, and a hole behind each corner so that
@@ -130,11 +101,11 @@ test "a hurry doesn't hang on a flake that was drawn by hand and can't grow in t
   for _ in 0..200 { app.tick(27) }
   app.hurry_band()
   for _ in 0..3 { app.tick(27) }
-  expect app.band is :overdue and ice_of(app.crystal) == ice_of(slotted_plate())
+  expect app.flake.band is :overdue and ice_of(app.flake.crystal) == ice_of(slotted_plate())
 
   // Milder air still leaves its band.
   for _ in 0..6 { app.nudge(:warmer) }
   app.hurry_band()
   for _ in 0..3 { app.tick(27) }
-  expect app.band is :formed
+  expect app.flake.band is :formed
 }

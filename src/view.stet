@@ -32,7 +32,7 @@ const time_before_hurry = 1500ms
 pub fn show(edit app: App, support: ColorSupport) {
   // No key, timer or size of window costs the crystal any ice, unless the flake is replaced.
   claim if App.start_again never called and App.open never called {
-    keeps_ice(old app.crystal, app.crystal)
+    keeps_ice(old app.flake.crystal, app.flake.crystal)
   }
 
   claim before App.open(_, _) {
@@ -48,19 +48,19 @@ pub fn show(edit app: App, support: ColorSupport) {
   claim app.is_looping == old app.is_looping or ui.is_pressed(:char('l')) returned true
 
   // A flake stays saved until it gains ice or is replaced, and meanwhile only s saves it again.
-  claim if old app.is_saved and App.start_again never called and App.open never called {
-    app.is_saved or gains_ice(old app.crystal, app.crystal)
+  claim if (old app.flake).is_saved() and App.start_again never called and App.open never called {
+    app.flake.is_saved() or gains_ice(old app.flake.crystal, app.flake.crystal)
   }
 
   claim before album.save(crystal, _, _) {
     ui.is_pressed(:char('s')) returned true
-      or not old app.is_saved
-      or gains_ice(old app.crystal, crystal)
+      or not (old app.flake).is_saved()
+      or gains_ice(old app.flake.crystal, crystal)
       or App.start_again called
   }
 
   claim if album.save returned _ and App.start_again never called {
-    app.is_saved or gains_ice(old app.crystal, app.crystal)
+    app.flake.is_saved() or gains_ice(old app.flake.crystal, app.flake.crystal)
   }
 
   // Looking through the album saves nothing, and leaves the watcher's own flake as it is.
@@ -69,7 +69,7 @@ pub fn show(edit app: App, support: ColorSupport) {
 
   // No single key loses an unsaved flake of more than three rings. It takes one key to raise the
   // question, and y to answer it.
-  spec can_be_spared = (old app).crystal.reach <= 3 or (old app).is_saved
+  spec can_be_spared = (old app).flake.crystal.reach <= 3 or (old app).flake.is_saved()
   claim before App.start_again(_, _) {
     can_be_spared or App.mark_saved called or says_yes(old app, :start_again)
   }
@@ -85,11 +85,11 @@ pub fn show(edit app: App, support: ColorSupport) {
 
   // A flake counts as saved only if a save of it worked or it was opened, and until it gains ice.
   claim before App.mark_saved(marked, _) {
-    album.save(marked.crystal, marked.weather, _) returned _
+    album.save(marked.flake.crystal, marked.weather, _) returned _
   }
 
-  claim if app.is_saved and App.mark_saved never called and App.open never called {
-    old app.is_saved and not gains_ice(old app.crystal, app.crystal)
+  claim if app.flake.is_saved() and App.mark_saved never called and App.open never called {
+    (old app.flake).is_saved() and not gains_ice(old app.flake.crystal, app.flake.crystal)
   }
 
   if app.question is not none and ui.after("question {app.question_count}", question_time) {
@@ -105,7 +105,7 @@ pub fn show(edit app: App, support: ColorSupport) {
     app.notice = none
   }
 
-  if app.band is :pending and ui.after("weather {app.change_count}", time_before_hurry) {
+  if app.flake.band is :pending and ui.after("weather {app.change_count}", time_before_hurry) {
     app.hurry_band()
   }
 
@@ -140,9 +140,9 @@ spec fn may_loop(earlier: App) -> Bool {
 
 // Whether the watcher's own flake, its weather and its settings are just as they were.
 spec fn is_as_left(earlier: App, later: App) -> Bool {
-  identical(later.crystal, earlier.crystal)
+  identical(later.flake.crystal, earlier.flake.crystal)
     and later.weather == earlier.weather
-    and later.is_saved == earlier.is_saved
+    and later.flake.is_saved() == earlier.flake.is_saved()
     and later.is_paused == earlier.is_paused
     and later.is_fast == earlier.is_fast
     and later.shows_vapor == earlier.shows_vapor
@@ -173,7 +173,10 @@ fn handle_keys(edit app: App) {
 }
 
 fn handle_album_keys(edit app: App) {
-  claim if App.open never called { is_as_left(old app, app) and app.band == old app.band }
+  claim if App.open never called {
+    is_as_left(old app, app) and app.flake.band == old app.flake.band
+  }
+
   claim before App.open(opener, opened) {
     opener.album?.flake is some(shown) and identical(shown, opened)
   }
@@ -210,17 +213,16 @@ fn run_loop(edit app: App, room: Size) {
   claim if not old app.is_looping
       or old app.is_paused
       or old app.album is not none
-      or old app.crystal.reach != room {
+      or old app.flake.crystal.reach != room {
     identical(app, old app) and album.save never called
   }
 
   // Looping saves no ice that a file may already hold, and no flake of three rings or fewer.
   claim before album.save(crystal, weather, _) {
-    identical(crystal, old app.crystal)
+    identical(crystal, old app.flake.crystal)
       and weather == old app.weather
       and crystal.reach > 3
-      and not old app.is_saved
-      and not old app.is_save_in_doubt
+      and old app.flake.saving.state is :unsaved
   }
 
   claim album.save.calls.size <= 1
@@ -229,13 +231,13 @@ fn run_loop(edit app: App, room: Size) {
   // It replaces no flake that isn't saved, unless that's a small one which grew to its window's
   // edge.
   claim before App.start_again(_, _) {
-    old app.is_saved
+    (old app.flake).is_saved()
       or album.save returned _
-      or (old app.crystal.reach <= 3 and old app.has_grown_to_edge)
+      or (old app.flake.crystal.reach <= 3 and old app.flake.has_grown_to_edge)
   }
 
   claim if App.start_again called {
-    app.weather != old app.weather and app.crystal.at(center) == :ice(app.weather)
+    app.weather != old app.weather and app.flake.crystal.at(center) == :ice(app.weather)
   }
 
   claim app.is_looping == old app.is_looping
@@ -243,8 +245,8 @@ fn run_loop(edit app: App, room: Size) {
 
   // A timer outlives whatever comes and goes between two frames, so each wait has its own name.
   if app.awaits_next(room) and ui.after("loop {app.wait_count}", time_before_next) {
-    if not app.can_be_spared() { save(edit app) }
-    if app.can_be_spared() {
+    if not app.flake.can_be_spared() { save(edit app) }
+    if app.flake.can_be_spared() {
       app.start_next(app.weather.random_other(), crystal.fresh_seed())
     }
 
@@ -255,7 +257,7 @@ fn run_loop(edit app: App, room: Size) {
 // Saves the flake, and says how that went. A failure leaves out the file's name, so that its reason
 // fits a narrow window.
 fn save(edit app: App) {
-  saved = album.save(app.crystal, app.weather, app.last_save) catch e {
+  saved = album.save(app.flake.crystal, app.weather, app.flake.saving.last_name) catch e {
     if e.may_be_partly_done { app.mark_save_in_doubt() }
     outcome = if e.may_be_partly_done { "Save in doubt" } else { "Not saved" }
     app.announce("{outcome}: {e.reason}")
@@ -282,7 +284,7 @@ fn shades_paper(support: ColorSupport) -> Bool { support is not :ansi16 }
 fn show_own_flake(app: App, support: ColorSupport, layout: Layout, columns: Size, rows: Int) {
   weather = app.weather
   scene = Scene {
-    crystal: app.crystal,
+    crystal: app.flake.crystal,
     weather,
     shows_vapor: app.shows_vapor,
     shades_paper: shades_paper(support),
@@ -414,10 +416,10 @@ fn status(app: App, room: Size) -> Text {
   if app.album is some(shown) { return album_status(shown) }
   if app.notice is some(notice) { return notice }
   if app.is_paused { return "Paused" }
-  if app.crystal.reach > room { return "Shown reduced: enlarge the window" }
+  if app.flake.crystal.reach > room { return "Shown reduced: enlarge the window" }
   if app.awaits_next(room) { return "Fully grown: another starts soon" }
   if app.is_held_by_doubt(room) { return "Save in doubt: press s or n" }
-  if app.crystal.reach == room { return "Fully grown: s saves it, and n starts another" }
+  if app.flake.crystal.reach == room { return "Fully grown: s saves it, and n starts another" }
   fast = if app.is_fast { ", fast" } else { "" }
   looping = if app.is_looping { ", looping" } else { "" }
   "Growing {app.weather.habit()}{fast}{looping}"

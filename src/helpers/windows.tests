@@ -149,7 +149,7 @@ pub fn Window.ice_on_screen(edit self) -> Map<Hex, Char> {
 
 // The watcher's own flake, whether or not it's shown.
 
-pub fn Window.crystal(self) -> read Crystal { @app.crystal }
+pub fn Window.crystal(self) -> read Crystal { @app.flake.crystal }
 
 pub fn Window.rings(self) -> Size { @crystal().reach }
 

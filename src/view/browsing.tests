@@ -169,7 +169,9 @@ test "whatever is pressed in the album, no file changes, and only Enter and y ta
 
   _ = window.press("a")
   expect cells_of(window.crystal()) == flake and window.app.weather == Weather {}
-  expect window.app.is_paused == is_paused and not window.app.is_fast and not window.app.is_saved
+  expect window.app.is_paused == is_paused
+    and not window.app.is_fast
+    and not window.app.flake.is_saved()
 }
 
 test "a flake that's saved and opened another day looks the same, saves the same and grows on" {

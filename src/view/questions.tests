@@ -101,7 +101,7 @@ test "a save holds the flake until any cell freezes, even one that adds no ring"
   _ = window.press("s")
   saved = ice_of(window.crystal())
   while ice_of(window.crystal()) == saved {
-    expect window.app.is_saved
+    expect window.app.flake.is_saved()
     window.wait(tick_period)
   }
 

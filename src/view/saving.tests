@@ -56,7 +56,7 @@ type Meanwhile = nothing | warmer | colder | new_ice | new_speck | opened | dele
 test "s makes a file exactly when the flake's last save doesn't hold what it would write" (
   changes: [Meanwhile; 8],
 ) {
-  put_save(99, save_format.text(App.new(1).crystal, Weather {}))
+  put_save(99, save_format.text(App.new(1).flake.crystal, Weather {}))
   var window = Window.new(40, 12), last_name: Text? = none
   for change in changes {
     match change {
@@ -87,7 +87,7 @@ test "s makes a file exactly when the flake's last save doesn't hold what it wou
       last_name = name
     }
 
-    expect Fs.files == files and window.app.is_saved
+    expect Fs.files == files and window.app.flake.is_saved()
   }
 }
 
