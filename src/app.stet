@@ -12,14 +12,15 @@ pub const tick_period = 100ms
 // The ways that the watcher can give up a flake.
 pub type Discard = start_again | open | quit
 
+// The watcher's choices that stay as they are when one flake replaces another.
+pub data Settings { is_fast: Bool = false, shows_vapor: Bool = false, is_looping: Bool = false }
+
 pub type App {
   pub readonly flake: Flake,
+  pub settings: Settings = Settings {},
   pub readonly weather: Weather = Weather {},
   pub readonly change_count: Size = 0,  // of the weather
   pub is_paused: Bool = false,
-  pub is_fast: Bool = false,
-  pub shows_vapor: Bool = false,
-  pub is_looping: Bool = false,
   pub readonly wait_count: Size = 0,  // of times that looping's wait has begun afresh
   pub album: Album? = none,           // while it's shown, in place of the flake
   pub page_turns: Size = 0,           // of the list of keys
@@ -74,7 +75,7 @@ pub fn App.tick(edit self, room: Size) {
 
   if @is_paused or @album is not none { return }
   @ticks += 1
-  @flake.grow(@weather, room, @is_fast)
+  @flake.grow(@weather, room, @settings.is_fast)
 }
 
 pub fn App.nudge(edit self, nudge: Nudge) {
@@ -122,8 +123,8 @@ pub fn App.withdraw_question(edit self) { @question = none }
 
 // Begins a new speck in the same weather.
 pub fn App.start_again(edit self, seed: u64) {
-  claim @weather == old @weather and @is_fast == old @is_fast and @shows_vapor == old @shows_vapor
-  claim not @is_paused and @is_looping == old @is_looping
+  claim @weather == old @weather and @settings == old @settings
+  claim not @is_paused
   claim not @flake.is_saved()
     and not @flake.is_from_file
     and not @flake.has_grown_to_edge
@@ -153,7 +154,7 @@ pub fn App.is_held_by_doubt(self, room: Size) -> Bool {
 
 // Whether looping is on, and the flake is in view, unpaused and fully grown.
 fn App.is_due_for_next(self, room: Size) -> Bool {
-  @is_looping and not @is_paused and @album is none and @flake.crystal.reach == room
+  @settings.is_looping and not @is_paused and @album is none and @flake.crystal.reach == room
 }
 
 pub fn App.restart_wait(edit self) { @wait_count += 1 }
@@ -169,8 +170,8 @@ pub fn App.start_next(edit self, weather: Weather, seed: u64) {
 pub fn App.open(edit self, take saved: SavedFlake) {
   claim identical(@flake.crystal, (old saved).crystal) and @weather == (old saved).weather
   claim @is_paused and @flake.is_saved() and @flake.band is :formed and @album is none
-  claim @is_fast == old @is_fast and @shows_vapor == old @shows_vapor
-  claim @is_looping == old @is_looping and not @flake.has_grown_to_edge
+  claim @settings == old @settings
+  claim not @flake.has_grown_to_edge
 
   @flake = Flake.from_file(take saved.crystal)
   @weather = saved.weather

@@ -35,7 +35,7 @@ test "even the smallest windows fill" {
 test "after the first rings, fast is eight times as fast" {
   var slow = App.new(1)
   while slow.flake.crystal.reach < 3 { slow.tick(11) }
-  var fast = App { ..slow, is_fast: true }
+  var fast = App { ..slow, settings: Settings { is_fast: true } }
   expect (slow.fill(11) - fast.fill(11) * 8).ms().abs() <= 1000
 }
 

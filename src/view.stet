@@ -45,7 +45,8 @@ pub fn show(edit app: App, support: ColorSupport) {
   }
 
   claim before album.save(_, _, _) { ui.is_pressed(:char('s')) returned true or may_loop(old app) }
-  claim app.is_looping == old app.is_looping or ui.is_pressed(:char('l')) returned true
+  claim app.settings.is_looping == old app.settings.is_looping
+    or ui.is_pressed(:char('l')) returned true
 
   // A flake stays saved until it gains ice or is replaced, and meanwhile only s saves it again.
   claim if (old app.flake).is_saved() and App.start_again never called and App.open never called {
@@ -135,7 +136,7 @@ spec fn says_yes(earlier: App, discard: Discard) -> Bool {
 
 // Whether looping was on already, or l has just been pressed.
 spec fn may_loop(earlier: App) -> Bool {
-  earlier.is_looping or ui.is_pressed(:char('l')) returned true
+  earlier.settings.is_looping or ui.is_pressed(:char('l')) returned true
 }
 
 // Whether the watcher's own flake, its weather and its settings are just as they were.
@@ -144,9 +145,7 @@ spec fn is_as_left(earlier: App, later: App) -> Bool {
     and later.weather == earlier.weather
     and later.flake.is_saved() == earlier.flake.is_saved()
     and later.is_paused == earlier.is_paused
-    and later.is_fast == earlier.is_fast
-    and later.shows_vapor == earlier.shows_vapor
-    and later.is_looping == earlier.is_looping
+    and later.settings == earlier.settings
 }
 
 fn handle_keys(edit app: App) {
@@ -159,12 +158,12 @@ fn handle_keys(edit app: App) {
     app.restart_wait()
   }
 
-  if take_key(edit app, :char('v')) { app.shows_vapor = not app.shows_vapor }
-  if take_key(edit app, :char('f')) { app.is_fast = not app.is_fast }
+  if take_key(edit app, :char('v')) { app.settings.shows_vapor = not app.settings.shows_vapor }
+  if take_key(edit app, :char('f')) { app.settings.is_fast = not app.settings.is_fast }
   if take_key(edit app, :char('s')) { save(edit app) }
   if take_key(edit app, :char('a')) { enter_album(edit app) }
   if take_key(edit app, :char('l')) {
-    app.is_looping = not app.is_looping
+    app.settings.is_looping = not app.settings.is_looping
     app.restart_wait()
   }
 
@@ -210,7 +209,7 @@ fn take_key(edit app: App, key: Key) -> Bool {
 // Once a fully grown flake has had its time, saves it if need be and begins another. If the save
 // fails, the flake stays for another wait.
 fn run_loop(edit app: App, room: Size) {
-  claim if not old app.is_looping
+  claim if not old app.settings.is_looping
       or old app.is_paused
       or old app.album is not none
       or old app.flake.crystal.reach != room {
@@ -240,8 +239,9 @@ fn run_loop(edit app: App, room: Size) {
     app.weather != old app.weather and app.flake.crystal.at(center) == :ice(app.weather)
   }
 
-  claim app.is_looping == old app.is_looping
-  claim app.is_fast == old app.is_fast and app.shows_vapor == old app.shows_vapor
+  claim app.settings.is_looping == old app.settings.is_looping
+  claim app.settings.is_fast == old app.settings.is_fast
+    and app.settings.shows_vapor == old app.settings.shows_vapor
 
   // A timer outlives whatever comes and goes between two frames, so each wait has its own name.
   if app.awaits_next(room) and ui.after("loop {app.wait_count}", time_before_next) {
@@ -286,7 +286,7 @@ fn show_own_flake(app: App, support: ColorSupport, layout: Layout, columns: Size
   scene = Scene {
     crystal: app.flake.crystal,
     weather,
-    shows_vapor: app.shows_vapor,
+    shows_vapor: app.settings.shows_vapor,
     shades_paper: shades_paper(support),
     ticks: app.ticks,
   }
@@ -420,8 +420,8 @@ fn status(app: App, room: Size) -> Text {
   if app.awaits_next(room) { return "Fully grown: another starts soon" }
   if app.is_held_by_doubt(room) { return "Save in doubt: press s or n" }
   if app.flake.crystal.reach == room { return "Fully grown: s saves it, and n starts another" }
-  fast = if app.is_fast { ", fast" } else { "" }
-  looping = if app.is_looping { ", looping" } else { "" }
+  fast = if app.settings.is_fast { ", fast" } else { "" }
+  looping = if app.settings.is_looping { ", looping" } else { "" }
   "Growing {app.weather.habit()}{fast}{looping}"
 }
 

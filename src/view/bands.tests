@@ -182,7 +182,7 @@ test "any weather that's held for three seconds of growing leaves a band" (
   room = Layout(columns, rows).room
   _ = window.press(keys_for(first_weather))
   window.app.start_again(seed)
-  window.app.is_fast = is_fast
+  window.app.settings.is_fast = is_fast
   for spell in spells {
     for _ in 0..spell.ticks_before { window.app.tick(room) }
     weather_before = window.app.weather

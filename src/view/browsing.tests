@@ -170,7 +170,7 @@ test "whatever is pressed in the album, no file changes, and only Enter and y ta
   _ = window.press("a")
   expect cells_of(window.crystal()) == flake and window.app.weather == Weather {}
   expect window.app.is_paused == is_paused
-    and not window.app.is_fast
+    and not window.app.settings.is_fast
     and not window.app.flake.is_saved()
 }
 

@@ -226,7 +226,7 @@ test "an unsaved flake of more than three rings goes only at y, within four seco
 ) {
   var window = Window.new(40, 20), saved_ice = List<Hex>(), question: Text? = none, age = 0s
   window.skip_to(rings)
-  window.app.is_fast = is_fast
+  window.app.settings.is_fast = is_fast
   for move in moves {
     ice = ice_of(window.crystal())
     var answered: Text? = none  // the question that's answered, or that had no need to be asked
