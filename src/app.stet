@@ -5,6 +5,7 @@ import ./crystal { Crystal, gains_ice, keeps_ice, new_ice_records }
 import ./flake { Flake }
 import ./hex { Hex, center }
 import ./save_format { SavedFlake }
+import ./timers { Timers }
 import ./weather { Nudge, Weather }
 
 pub const tick_period = 100ms
@@ -17,18 +18,15 @@ pub data Settings { is_fast: Bool = false, shows_vapor: Bool = false, is_looping
 
 pub type App {
   pub readonly flake: Flake,
-  pub settings: Settings = Settings {},
   pub readonly weather: Weather = Weather {},
-  pub readonly change_count: Size = 0,  // of the weather
+  pub settings: Settings = Settings {},
   pub is_paused: Bool = false,
-  pub readonly wait_count: Size = 0,  // of times that looping's wait has begun afresh
-  pub album: Album? = none,           // while it's shown, in place of the flake
-  pub page_turns: Size = 0,           // of the list of keys
-  pub readonly ticks: Size = 0,       // leaving out those that were paused
-  pub notice: Text? = none,           // news for the watcher, which the screen clears after a while
-  pub readonly notice_count: Size = 0,
+  pub album: Album? = none,                // while it's shown, in place of the flake
   pub readonly question: Discard? = none,  // what the watcher is being asked to confirm
-  pub readonly question_count: Size = 0,
+  pub notice: Text? = none,                // news for the watcher, which is cleared after a while
+  pub page_turns: Size = 0,                // of the list of keys
+  pub readonly ticks: Size = 0,            // leaving out those that were paused
+  pub readonly timers: Timers = Timers.new(),
 }
 
 pub fn App.new(seed: u64) -> App { App { flake: Flake.speck(Weather {}, seed) } }
@@ -87,7 +85,7 @@ pub fn App.nudge(edit self, nudge: Nudge) {
   weather = @weather.nudged(nudge)
   if weather == @weather { return }
   @weather = weather
-  @change_count += 1
+  @timers.restart(:hurry)
   @flake.owe_band()
 }
 
@@ -96,7 +94,7 @@ pub fn App.hurry_band(edit self) { @flake.hurry_band() }
 
 pub fn App.announce(edit self, take notice: Text) {
   @notice = notice
-  @notice_count += 1
+  @timers.restart(:notice)
 }
 
 pub fn App.mark_saved(edit self, name: Str) { @flake.mark_saved(name) }
@@ -115,7 +113,7 @@ pub fn App.request(edit self, discard: Discard) -> Bool {
   }
 
   @question = discard
-  @question_count += 1
+  @timers.restart(:question)
   false
 }
 
@@ -157,7 +155,8 @@ fn App.is_due_for_next(self, room: Size) -> Bool {
   @settings.is_looping and not @is_paused and @album is none and @flake.crystal.reach == room
 }
 
-pub fn App.restart_wait(edit self) { @wait_count += 1 }
+// Has looping's ten seconds begin afresh.
+pub fn App.restart_wait(edit self) { @timers.restart(:next_flake) }
 
 // Begins looping's next speck, in this weather.
 pub fn App.start_next(edit self, weather: Weather, seed: u64) {

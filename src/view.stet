@@ -17,16 +17,6 @@ const bright = Style { ..faint, color: white.color() }
 
 const panel_padding = 1
 
-const notice_time = 4s
-const question_time = 4s
-
-// How long a fully grown flake stays while looping is on.
-const time_before_next = 10s
-
-// A weather that's held this long is hurried into a band, well inside the three seconds that are
-// promised. This isn't counted in ticks, since a huge window misses some.
-const time_before_hurry = 1500ms
-
 // This runs again after every key or timer, so change the state only inside a handler, such as
 // `if ui.is_pressed(…)` or `if ui.every(…)`.
 pub fn show(edit app: App, support: ColorSupport) {
@@ -93,22 +83,15 @@ pub fn show(edit app: App, support: ColorSupport) {
     (old app.flake).is_saved() and not gains_ice(old app.flake.crystal, app.flake.crystal)
   }
 
-  if app.question is not none and ui.after("question {app.question_count}", question_time) {
-    app.withdraw_question()
-  }
+  if app.question is not none and app.timers.has_run_out(:question) { app.withdraw_question() }
 
   was_in_album = app.album is not none
   if was_in_album { handle_album_keys(edit app) } else { handle_keys(edit app) }
   if goes_ahead(edit app, :char('q'), :quit) { ui.quit() }
 
-  // Each notice has a timer of its own, even if it has the same words as the last.
-  if app.notice is not none and ui.after("notice {app.notice_count}", notice_time) {
-    app.notice = none
-  }
+  if app.notice is not none and app.timers.has_run_out(:notice) { app.notice = none }
 
-  if app.flake.band is :pending and ui.after("weather {app.change_count}", time_before_hurry) {
-    app.hurry_band()
-  }
+  if app.flake.band is :pending and app.timers.has_run_out(:hurry) { app.hurry_band() }
 
   ui.with_size((columns, rows) => {
     layout = Layout(columns, rows)
@@ -243,8 +226,7 @@ fn run_loop(edit app: App, room: Size) {
   claim app.settings.is_fast == old app.settings.is_fast
     and app.settings.shows_vapor == old app.settings.shows_vapor
 
-  // A timer outlives whatever comes and goes between two frames, so each wait has its own name.
-  if app.awaits_next(room) and ui.after("loop {app.wait_count}", time_before_next) {
+  if app.awaits_next(room) and app.timers.has_run_out(:next_flake) {
     if not app.flake.can_be_spared() { save(edit app) }
     if app.flake.can_be_spared() {
       app.start_next(app.weather.random_other(), crystal.fresh_seed())
