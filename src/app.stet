@@ -13,6 +13,13 @@ pub const tick_period = 100ms
 // The ways that the watcher can give up a flake.
 pub type Discard = start_again | open | quit
 
+// What looping is doing about the flake. It's held where going on could lose one, or save it twice.
+pub type LoopState =
+  | idle               // it's off, or the flake is paused, behind the album or not fully grown
+  | counting_down      // to the next flake
+  | held_by_doubt      // a failed save may have left its file
+  | held_by_shrinking  // the window shrank around a flake that's too small for looping to save
+
 // The watcher's choices that stay as they are when one flake replaces another.
 pub data Settings { is_fast: Bool = false, shows_vapor: Bool = false, is_looping: Bool = false }
 
@@ -133,26 +140,16 @@ pub fn App.start_again(edit self, seed: u64) {
   @is_paused = false
 }
 
-// Whether looping is waiting to replace the flake, in a window with this much room.
-pub fn App.awaits_next(self, room: Size) -> Bool {
-  if not @is_due_for_next(room) { return false }
-  if @flake.is_saved() { return true }
+// Where looping stands, in a window with this much room.
+pub fn App.loop_state(self, room: Size) -> LoopState {
+  is_running = not @is_paused and @album is none
+  if not (@settings.is_looping and is_running and @flake.crystal.reach == room) { return :idle }
+  if @flake.is_saved() { return :counting_down }
+  if @flake.is_small() {
+    return if @flake.has_grown_to_edge { :counting_down } else { :held_by_shrinking }
+  }
 
-  // A small flake goes without a save, so it would be lost to a window that had shrunk around it.
-  if @flake.is_small() { return @flake.has_grown_to_edge }
-
-  // After a save that's in doubt, to go on might lose the flake, or else save it twice.
-  @flake.saving.state is not :in_doubt
-}
-
-// Whether looping would go on, but for a save that's in doubt.
-pub fn App.is_held_by_doubt(self, room: Size) -> Bool {
-  @is_due_for_next(room) and @flake.saving.state is :in_doubt and not @flake.can_be_spared()
-}
-
-// Whether looping is on, and the flake is in view, unpaused and fully grown.
-fn App.is_due_for_next(self, room: Size) -> Bool {
-  @settings.is_looping and not @is_paused and @album is none and @flake.crystal.reach == room
+  if @flake.saving.state is :in_doubt { :held_by_doubt } else { :counting_down }
 }
 
 // Has looping's ten seconds begin afresh.

@@ -3,7 +3,7 @@ import colors { ColorSupport }
 import extra/term_ui as ui
 import extra/tui { Key, Run, Style }
 import ./album { Album }
-import ./app { App, Discard, tick_period }
+import ./app { App, Discard, LoopState, tick_period }
 import ./crystal { gains_ice, keeps_ice }
 import ./hex { center }
 import ./key_list { Entry, album_keys, other_keys, weather_keys }
@@ -226,7 +226,7 @@ fn run_loop(edit app: App, room: Size) {
   claim app.settings.is_fast == old app.settings.is_fast
     and app.settings.shows_vapor == old app.settings.shows_vapor
 
-  if app.awaits_next(room) and app.timers.has_run_out(:next_flake) {
+  if app.loop_state(room) is :counting_down and app.timers.has_run_out(:next_flake) {
     if not app.flake.can_be_spared() { save(edit app) }
     if app.flake.can_be_spared() {
       app.start_next(app.weather.random_other(), crystal.fresh_seed())
@@ -393,15 +393,19 @@ table question_about(discard: Discard) -> Str {
   :quit        => "Unsaved flake: y quits"
 }
 
+table when_fully_grown(loop_state: LoopState) -> Str {
+  :counting_down              => "Fully grown: another starts soon"
+  :held_by_doubt              => "Save in doubt: press s or n"
+  :idle or :held_by_shrinking => "Fully grown: s saves it, and n starts another"
+}
+
 fn status(app: App, room: Size) -> Text {
   if app.question is some(discard) { return question_about(discard) }
   if app.album is some(shown) { return album_status(shown) }
   if app.notice is some(notice) { return notice }
   if app.is_paused { return "Paused" }
   if app.flake.crystal.reach > room { return "Shown reduced: enlarge the window" }
-  if app.awaits_next(room) { return "Fully grown: another starts soon" }
-  if app.is_held_by_doubt(room) { return "Save in doubt: press s or n" }
-  if app.flake.crystal.reach == room { return "Fully grown: s saves it, and n starts another" }
+  if app.flake.crystal.reach == room { return when_fully_grown(app.loop_state(room)) }
   fast = if app.settings.is_fast { ", fast" } else { "" }
   looping = if app.settings.is_looping { ", looping" } else { "" }
   "Growing {app.weather.habit()}{fast}{looping}"
