@@ -1,21 +1,13 @@
 // What the screen shows, and what each key does.
 import colors { ColorSupport }
 import extra/term_ui as ui
-import extra/tui { Key, Run, Style }
-import ./album { Album }
-import ./app { App, Discard, LoopState, tick_period }
+import extra/tui { Key }
+import ./album
+import ./app { App, Discard, tick_period }
 import ./crystal { gains_ice, keeps_ice }
 import ./hex { center }
-import ./key_list { Entry, album_keys, other_keys, weather_keys }
-import ./layout { Layout, panel_columns }
-import ./palette { night, tint, white }
-import ./sky { Scene }
-import ./weather { Humidity, Temperature, Weather }
-
-const faint = Style { color: night.toward(white, 55).color(), background: night.color() }
-const bright = Style { ..faint, color: white.color() }
-
-const panel_padding = 1
+import ./layout { Layout }
+import ./view/screen
 
 // This runs again after every key or timer, so change the state only inside a handler, such as
 // `if ui.is_pressed(…)` or `if ui.every(…)`.
@@ -100,15 +92,7 @@ pub fn show(edit app: App, support: ColorSupport) {
     // A pass that handles the album's keys never saves or replaces the flake behind it.
     if not was_in_album { run_loop(edit app, layout.room) }
 
-    ui.column(height: :fill, style: faint, () => {
-      if app.album is some(shown) {
-        show_album(shown, support, layout, columns, rows - 1)
-      } else {
-        show_own_flake(app, support, layout, columns, rows - 1)
-      }
-
-      ui.label(status(app, layout.room), align: :center)
-    })
+    screen.draw(app, support, layout, columns, rows)
   })
 }
 
@@ -257,161 +241,4 @@ fn enter_album(edit app: App) {
   }
 
   if app.album is none { app.announce("No saved flakes here") }
-}
-
-// With 16 colors, a shade often rounds to the same color as the ink on it.
-fn shades_paper(support: ColorSupport) -> Bool { support is not :ansi16 }
-
-// Fills the rows above the status line.
-fn show_own_flake(app: App, support: ColorSupport, layout: Layout, columns: Size, rows: Int) {
-  weather = app.weather
-  scene = Scene {
-    crystal: app.flake.crystal,
-    weather,
-    shows_vapor: app.settings.shows_vapor,
-    shades_paper: shades_paper(support),
-    ticks: app.ticks,
-  }
-
-  if layout.has_panels {
-    ui.row(height: :fill, () => {
-      weather_panel(weather)
-      show_sky(scene)
-      key_panel(weather_keys + other_keys, app.page_turns, rows)
-    })
-  } else {
-    show_sky(scene)
-    ui.label(weather_row(weather, columns), style: in_tint(weather), align: :center)
-    key_footer(other_keys, app.page_turns, columns)
-  }
-}
-
-// The sky is where it is for the watcher's own flake, so a flake doesn't move when it's opened.
-fn show_album(shown: Album, support: ColorSupport, layout: Layout, columns: Size, rows: Int) {
-  if layout.has_panels {
-    ui.row(height: :fill, () => {
-      legend_panel(shown.flake.map(flake => flake.crystal.weathers()) else [], rows)
-      show_saved_sky(shown, support)
-      key_panel(album_keys, shown.page_turns, rows)
-    })
-  } else {
-    show_saved_sky(shown, support)
-    ui.label("")
-    key_footer(album_keys, shown.page_turns, columns)
-  }
-}
-
-fn show_saved_sky(shown: Album, support: ColorSupport) {
-  if shown.flake is some(flake) {
-    show_sky(Scene {
-      crystal: flake.crystal,
-      weather: flake.weather,
-      shades_paper: shades_paper(support),
-    })
-  } else {
-    ui.spacer()
-  }
-}
-
-fn weather_panel(weather: Weather) {
-  side_panel(() => {
-    ui.label("Humidity {weather.humidity.percent}%")
-    gauge(Humidity.all.map(humidity => Weather { ..weather, humidity }), weather)
-    ui.label("")
-    ui.label("Air at {weather.temperature.celsius}°C")
-    gauge(Temperature.all.map(temperature => Weather { ..weather, temperature }), weather)
-  })
-}
-
-// If the weathers don't all fit, the last row counts the rest.
-fn legend_panel(legend: [Weather], rows: Int) {
-  legend_rows = rows - 2 * panel_padding
-  listed = if legend.size <= legend_rows { legend } else { legend[..legend_rows - 1] }
-  side_panel(() => {
-    for weather in listed {
-      ui.label(
-        "{weather.humidity.percent}% {weather.temperature.celsius}°C",
-        style: in_tint(weather),
-      )
-    }
-
-    if listed.size < legend.size { ui.label("+{legend.size - listed.size} more") }
-  })
-}
-
-fn key_panel(keys: List<Entry>, page_turns: Size, rows: Int) {
-  key_rows = rows - 2 * panel_padding
-  side_panel(
-    () => for (key, action) in key_list.page(keys, page_turns, page => page.size <= key_rows) {
-      ui.styled_text(
-        [Run { text: key.pad_start(5), style: bright }, Run { text: " {action}" }],
-        wraps: false,
-      )
-    }
-  )
-}
-
-fn side_panel(children: fn()) {
-  ui.column(
-    width: :fixed(panel_columns),
-    padding: (panel_padding, panel_padding),
-    children: children,
-  )
-}
-
-// A scale of settings, each in the tint that it would give to new ice.
-fn gauge(settings: [Weather], current: Weather) {
-  ui.styled_text(
-    settings.map(setting => Run {
-      text: if setting == current { "█ " } else { "▂ " },
-      style: in_tint(setting),
-    }),
-    wraps: false,
-  )
-}
-
-fn in_tint(weather: Weather) -> Style { Style { color: tint(weather).color() } }
-
-fn key_footer(keys: List<Entry>, page_turns: Size, columns: Size) {
-  listed = key_list.page(keys, page_turns, page => key_row(page).char_count() <= columns)
-  ui.label(key_row(listed), align: :center)
-}
-
-// The shorter wording fits in 30 columns.
-fn weather_row(weather: Weather, columns: Size) -> Text {
-  row = "↑↓ Humidity {weather.humidity.percent}%  ←→ Air at {weather.temperature.celsius}°C"
-  if row.char_count() <= columns { row } else { row.replace("Air at", "Air") }
-}
-
-fn key_row(keys: [Entry]) -> Text { keys.map(((key, action)) => "{key} {action}").join("  ") }
-
-fn show_sky(scene: Scene) { ui.canvas((edit frame) => sky.paint(edit frame, scene)) }
-
-table question_about(discard: Discard) -> Str {
-  :start_again => "Unsaved flake: y discards it"
-  :open        => "Unsaved flake: y replaces it"
-  :quit        => "Unsaved flake: y quits"
-}
-
-table when_fully_grown(loop_state: LoopState) -> Str {
-  :counting_down              => "Fully grown: another starts soon"
-  :held_by_doubt              => "Save in doubt: press s or n"
-  :idle or :held_by_shrinking => "Fully grown: s saves it, and n starts another"
-}
-
-fn status(app: App, room: Size) -> Text {
-  if app.question is some(discard) { return question_about(discard) }
-  if app.album is some(shown) { return album_status(shown) }
-  if app.notice is some(notice) { return notice }
-  if app.is_paused { return "Paused" }
-  if app.flake.crystal.reach > room { return "Shown reduced: enlarge the window" }
-  if app.flake.crystal.reach == room { return when_fully_grown(app.loop_state(room)) }
-  fast = if app.settings.is_fast { ", fast" } else { "" }
-  looping = if app.settings.is_looping { ", looping" } else { "" }
-  "Growing {app.weather.habit()}{fast}{looping}"
-}
-
-fn album_status(shown: Album) -> Text {
-  if shown.flake is none { return "Can't open {shown.name()}" }
-  "{shown.name()} ({shown.at + 1} of {shown.names.size})"
 }
