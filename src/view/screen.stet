@@ -2,7 +2,6 @@
 import colors { ColorSupport }
 import extra/term_ui as ui
 import extra/tui { Run, Style }
-import ../album { Album }
 import ../app { App }
 import ../key_list { Entry, album_keys, other_keys, weather_keys }
 import ../layout { Layout, panel_columns }
@@ -16,73 +15,61 @@ const bright = Style { ..faint, color: white.color() }
 
 const panel_padding = 1
 
+// The album has the same layout as the watcher's own flake, so a flake doesn't move when it's
+// opened.
 pub fn draw(app: App, support: ColorSupport, layout: Layout, columns: Size, rows: Size) {
+  (keys, page_turns) = listed_keys(app, layout)
   ui.column(height: :fill, style: faint, () => {
-    if app.album is some(shown) {
-      show_album(shown, support, layout, columns, rows - 1)
+    if layout.has_panels {
+      panel_rows = rows - 1 - 2 * panel_padding
+      ui.row(height: :fill, () => {
+        left_panel(app, panel_rows)
+        show_sky(app, support)
+        key_panel(keys, page_turns, panel_rows)
+      })
     } else {
-      show_own_flake(app, support, layout, columns, rows - 1)
+      show_sky(app, support)
+      weather_footer(app, columns)
+      key_footer(keys, page_turns, columns)
     }
 
     ui.label(status.line(app, layout.room), align: :center)
   })
 }
 
-// Fills the rows above the status line.
-fn show_own_flake(app: App, support: ColorSupport, layout: Layout, columns: Size, rows: Int) {
-  weather = app.weather
-  scene = Scene {
-    crystal: app.flake.crystal,
-    weather,
-    shows_vapor: app.settings.shows_vapor,
-    shades_paper: shades_paper(support),
-    ticks: app.ticks,
-  }
-
-  if layout.has_panels {
-    ui.row(height: :fill, () => {
-      weather_panel(weather)
-      show_sky(scene)
-      key_panel(weather_keys + other_keys, app.page_turns, rows)
-    })
-  } else {
-    show_sky(scene)
-    ui.label(weather_row(weather, columns), style: in_tint(weather), align: :center)
-    key_footer(other_keys, app.page_turns, columns)
-  }
-}
-
-// The sky is where it is for the watcher's own flake, so a flake doesn't move when it's opened.
-fn show_album(shown: Album, support: ColorSupport, layout: Layout, columns: Size, rows: Int) {
-  if layout.has_panels {
-    ui.row(height: :fill, () => {
-      legend_panel(shown.flake.map(flake => flake.crystal.weathers()) else [], rows)
-      show_saved_sky(shown, support)
-      key_panel(album_keys, shown.page_turns, rows)
-    })
-  } else {
-    show_saved_sky(shown, support)
-    ui.label("")
-    key_footer(album_keys, shown.page_turns, columns)
-  }
-}
-
-fn show_saved_sky(shown: Album, support: ColorSupport) {
-  if shown.flake is some(flake) {
-    show_sky(Scene {
-      crystal: flake.crystal,
-      weather: flake.weather,
-      shades_paper: shades_paper(support),
-    })
+fn show_sky(app: App, support: ColorSupport) {
+  if scene_of(app, support) is some(scene) {
+    ui.canvas((edit frame) => sky.paint(edit frame, scene))
   } else {
     ui.spacer()
   }
 }
 
-fn show_sky(scene: Scene) { ui.canvas((edit frame) => sky.paint(edit frame, scene)) }
+// There's no scene while the album is at a file that it refused.
+fn scene_of(app: App, support: ColorSupport) -> Scene? {
+  // With 16 colors, a shade often rounds to the same color as the ink on it.
+  shades_paper = support is not :ansi16
+  if app.album is some(shown) {
+    some(saved) = shown.flake else return none
+    return Scene { crystal: saved.crystal, weather: saved.weather, shades_paper }
+  }
 
-// With 16 colors, a shade often rounds to the same color as the ink on it.
-fn shades_paper(support: ColorSupport) -> Bool { support is not :ansi16 }
+  Scene {
+    crystal: app.flake.crystal,
+    weather: app.weather,
+    shows_vapor: app.settings.shows_vapor,
+    shades_paper,
+    ticks: app.ticks,
+  }
+}
+
+fn left_panel(app: App, rows: Int) {
+  if app.album is some(shown) {
+    legend_panel(shown.flake.map(saved => saved.crystal.weathers()) else [], rows)
+  } else {
+    weather_panel(app.weather)
+  }
+}
 
 fn weather_panel(weather: Weather) {
   side_panel(() => {
@@ -105,18 +92,9 @@ fn gauge(settings: [Weather], current: Weather) {
   )
 }
 
-// The shorter wording fits in 30 columns.
-fn weather_row(weather: Weather, columns: Size) -> Text {
-  row = "↑↓ Humidity {weather.humidity.percent}%  ←→ Air at {weather.temperature.celsius}°C"
-  if row.char_count() <= columns { row } else { row.replace("Air at", "Air") }
-}
-
-fn in_tint(weather: Weather) -> Style { Style { color: tint(weather).color() } }
-
 // If the weathers don't all fit, the last row counts the rest.
 fn legend_panel(legend: [Weather], rows: Int) {
-  legend_rows = rows - 2 * panel_padding
-  listed = if legend.size <= legend_rows { legend } else { legend[..legend_rows - 1] }
+  listed = if legend.size <= rows { legend } else { legend[..rows - 1] }
   side_panel(() => {
     for weather in listed {
       ui.label(
@@ -129,10 +107,33 @@ fn legend_panel(legend: [Weather], rows: Int) {
   })
 }
 
+fn weather_footer(app: App, columns: Size) {
+  if app.album is none {
+    ui.label(weather_row(app.weather, columns), style: in_tint(app.weather), align: :center)
+  } else {
+    // The album has no weather to nudge. A blank row keeps the sky from growing into this one.
+    ui.label("")
+  }
+}
+
+// The shorter wording fits in 30 columns.
+fn weather_row(weather: Weather, columns: Size) -> Text {
+  humidity = "↑↓ Humidity {weather.humidity.percent}%"
+  degrees = "{weather.temperature.celsius}°C"
+  in_full = "{humidity}  ←→ Air at {degrees}"
+  if in_full.char_count() <= columns { in_full } else { "{humidity}  ←→ Air {degrees}" }
+}
+
+// The keys to list, and how often that list's page has been turned. Without panels, the arrows are
+// in the weather's row instead.
+fn listed_keys(app: App, layout: Layout) -> (List<Entry>, Size) {
+  if app.album is some(shown) { return (album_keys, shown.page_turns) }
+  (if layout.has_panels { weather_keys + other_keys } else { other_keys }, app.page_turns)
+}
+
 fn key_panel(keys: List<Entry>, page_turns: Size, rows: Int) {
-  key_rows = rows - 2 * panel_padding
   side_panel(
-    () => for (key, action) in key_list.page(keys, page_turns, page => page.size <= key_rows) {
+    () => for (key, action) in key_list.page(keys, page_turns, page => page.size <= rows) {
       ui.styled_text(
         [Run { text: key.pad_start(5), style: bright }, Run { text: " {action}" }],
         wraps: false,
@@ -155,3 +156,5 @@ fn side_panel(children: fn()) {
     children: children,
   )
 }
+
+fn in_tint(weather: Weather) -> Style { Style { color: tint(weather).color() } }
