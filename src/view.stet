@@ -1,12 +1,13 @@
-// What the screen shows, and what each key does.
+// One pass of the program: keys and timers, then growth and looping, and then the screen.
 import colors { ColorSupport }
 import extra/term_ui as ui
-import extra/tui { Key }
 import ./album
-import ./app { App, Discard, tick_period }
+import ./app { App, tick_period }
 import ./crystal { gains_ice, keeps_ice }
-import ./hex { center }
 import ./layout { Layout }
+import ./view/controls
+import ./view/looping
+import ./view/promises { is_as_left, may_loop, says_yes }
 import ./view/screen
 
 // This runs again after every key or timer, so change the state only inside a handler, such as
@@ -78,8 +79,7 @@ pub fn show(edit app: App, support: ColorSupport) {
   if app.question is not none and app.timers.has_run_out(:question) { app.withdraw_question() }
 
   was_in_album = app.album is not none
-  if was_in_album { handle_album_keys(edit app) } else { handle_keys(edit app) }
-  if goes_ahead(edit app, :char('q'), :quit) { ui.quit() }
+  controls.handle_keys(edit app)
 
   if app.notice is not none and app.timers.has_run_out(:notice) { app.notice = none }
 
@@ -90,155 +90,8 @@ pub fn show(edit app: App, support: ColorSupport) {
     if ui.every("grow", tick_period) { app.tick(layout.room) }
 
     // A pass that handles the album's keys never saves or replaces the flake behind it.
-    if not was_in_album { run_loop(edit app, layout.room) }
+    if not was_in_album { looping.run(edit app, layout.room) }
 
     screen.draw(app, support, layout, columns, rows)
   })
-}
-
-// Whether this question was standing already, and y has just been pressed.
-spec fn says_yes(earlier: App, discard: Discard) -> Bool {
-  earlier.question == discard and ui.is_pressed(:char('y')) returned true
-}
-
-// Whether looping was on already, or l has just been pressed.
-spec fn may_loop(earlier: App) -> Bool {
-  earlier.settings.is_looping or ui.is_pressed(:char('l')) returned true
-}
-
-// Whether the watcher's own flake, its weather and its settings are just as they were.
-spec fn is_as_left(earlier: App, later: App) -> Bool {
-  identical(later.flake.crystal, earlier.flake.crystal)
-    and later.weather == earlier.weather
-    and later.flake.is_saved() == earlier.flake.is_saved()
-    and later.is_paused == earlier.is_paused
-    and later.settings == earlier.settings
-}
-
-fn handle_keys(edit app: App) {
-  if take_key(edit app, :up) { app.nudge(:damper) }
-  if take_key(edit app, :down) { app.nudge(:drier) }
-  if take_key(edit app, :right) { app.nudge(:warmer) }
-  if take_key(edit app, :left) { app.nudge(:colder) }
-  if take_key(edit app, :char(' ')) {
-    app.is_paused = not app.is_paused
-    app.restart_wait()
-  }
-
-  if take_key(edit app, :char('v')) { app.settings.shows_vapor = not app.settings.shows_vapor }
-  if take_key(edit app, :char('f')) { app.settings.is_fast = not app.settings.is_fast }
-  if take_key(edit app, :char('s')) { save(edit app) }
-  if take_key(edit app, :char('a')) { enter_album(edit app) }
-  if take_key(edit app, :char('l')) {
-    app.settings.is_looping = not app.settings.is_looping
-    app.restart_wait()
-  }
-
-  if take_key(edit app, :char('?')) { app.page_turns += 1 }
-  if goes_ahead(edit app, :char('n'), :start_again) { app.start_again(crystal.fresh_seed()) }
-}
-
-fn handle_album_keys(edit app: App) {
-  claim if App.open never called {
-    is_as_left(old app, app) and app.flake.band == old app.flake.band
-  }
-
-  claim before App.open(opener, opened) {
-    opener.album?.flake is some(shown) and identical(shown, opened)
-  }
-
-  if take_key(edit app, :left) and edit app.album is some(shown) { shown.turn(-1) }
-  if take_key(edit app, :right) and edit app.album is some(shown) { shown.turn(1) }
-  if take_key(edit app, :char('?')) and edit app.album is some(shown) { shown.page_turns += 1 }
-  if take_key(edit app, :char('a')) {
-    app.album = none
-    app.restart_wait()
-  }
-
-  opens = app.album?.flake is not none and goes_ahead(edit app, :enter, :open)
-  if opens and app.album?.flake is some(flake) { app.open(flake) }
-}
-
-// Whether to give up the flake now, because this key was pressed and has nothing to ask, or because
-// y has answered its question.
-fn goes_ahead(edit app: App, key: Key, discard: Discard) -> Bool {
-  if ui.is_pressed(key) { return app.request(discard) }
-  app.question == discard and take_key(edit app, :char('y'))
-}
-
-// Whether this key was pressed. If it was, that withdraws any question.
-fn take_key(edit app: App, key: Key) -> Bool {
-  is_pressed = ui.is_pressed(key)
-  if is_pressed { app.withdraw_question() }
-  is_pressed
-}
-
-// Once a fully grown flake has had its time, saves it if need be and begins another. If the save
-// fails, the flake stays for another wait.
-fn run_loop(edit app: App, room: Size) {
-  claim if not old app.settings.is_looping
-      or old app.is_paused
-      or old app.album is not none
-      or old app.flake.crystal.reach != room {
-    identical(app, old app) and album.save never called
-  }
-
-  // Looping saves no ice that a file may already hold, and no flake of three rings or fewer.
-  claim before album.save(crystal, weather, _) {
-    identical(crystal, old app.flake.crystal)
-      and weather == old app.weather
-      and crystal.reach > 3
-      and old app.flake.saving.state is :unsaved
-  }
-
-  claim album.save.calls.size <= 1
-  claim after album.save returned _ { App.start_again called }
-
-  // It replaces no flake that isn't saved, unless that's a small one which grew to its window's
-  // edge.
-  claim before App.start_again(_, _) {
-    (old app.flake).is_saved()
-      or album.save returned _
-      or (old app.flake.crystal.reach <= 3 and old app.flake.has_grown_to_edge)
-  }
-
-  claim if App.start_again called {
-    app.weather != old app.weather and app.flake.crystal.at(center) == :ice(app.weather)
-  }
-
-  claim app.settings.is_looping == old app.settings.is_looping
-  claim app.settings.is_fast == old app.settings.is_fast
-    and app.settings.shows_vapor == old app.settings.shows_vapor
-
-  if app.loop_state(room) is :counting_down and app.timers.has_run_out(:next_flake) {
-    if not app.flake.can_be_spared() { save(edit app) }
-    if app.flake.can_be_spared() {
-      app.start_next(app.weather.random_other(), crystal.fresh_seed())
-    }
-
-    app.restart_wait()
-  }
-}
-
-// Saves the flake, and says how that went. A failure leaves out the file's name, so that its reason
-// fits a narrow window.
-fn save(edit app: App) {
-  saved = album.save(app.flake.crystal, app.weather, app.flake.saving.last_name) catch e {
-    if e.may_be_partly_done { app.mark_save_in_doubt() }
-    outcome = if e.may_be_partly_done { "Save in doubt" } else { "Not saved" }
-    app.announce("{outcome}: {e.reason}")
-    return
-  }
-
-  app.mark_saved(saved.name)
-  app.announce(if saved.is_new { "Saved {saved.name}" } else { "Already in {saved.name}" })
-}
-
-fn enter_album(edit app: App) {
-  app.album = album.list() catch e {
-    app.announce("No album: {e.reason}")
-    return
-  }
-
-  if app.album is none { app.announce("No saved flakes here") }
 }
