@@ -31,15 +31,7 @@ pub fn text(crystal: Crystal, weather: Weather) -> Text {
   var lines = "{sketch.text(crystal)}\nWeather {weather_text(weather)}\n"
   for at, entry in legend { lines.add("{letter(at)} {weather_text(entry)}\n") }
   lines.add("\n")
-  for row in tint_map(crystal, legend) {
-    var line = ""
-    for entry in row {
-      line.push_char(if entry is some(at) { letter(at) } else { ' ' })
-    }
-
-    lines.add("{line.trim_end()}\n")
-  }
-
+  lines.add(sketch.lines_of(tint_map(crystal, legend), letter))
   lines
 }
 
@@ -59,13 +51,10 @@ fn tint_map(crystal: Crystal, legend: [Weather]) -> List<List<Size?>> {
     }
   }
 
-  reach = crystal.reach
-  List.filled_by(2 * reach + 1, row => {
-    List.filled_by(4 * reach + 1, column => {
-      :cell(hex) = sketch.place_at(column - 2 * reach, row - reach) else return none
-      :ice(tint) = crystal.at(hex) else return none
-      legend.find(tint)
-    })
+  sketch.grid(crystal.reach, place => {
+    :cell(hex) = place else return none
+    :ice(tint) = crystal.at(hex) else return none
+    legend.find(tint)
   })
 }
 

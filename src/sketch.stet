@@ -5,11 +5,11 @@ import ./hex { Hex }
 import ./weather { Weather }
 
 // The screen has box-drawing lines, and the text is ASCII so that it can be pasted anywhere.
-pub table Stroke | on_screen: Str | in_text: Str {
-  level          | "─"            | "-"
-  falling        | "\u{2572}"     | "\\"
-  rising         | "\u{2571}"     | "/"
-  plate          | "*"            | "*"
+pub table Stroke | on_screen: Str | in_text: Char {
+  level          | "─"            | '-'
+  falling        | "\u{2572}"     | '\\'
+  rising         | "\u{2571}"     | '/'
+  plate          | "*"            | '*'
 }
 
 // How an icy cell looks. A solid one is part of a plate, or a rib that runs through one.
@@ -59,16 +59,7 @@ pub fn joint(inner: Ice?, outer: Ice?) -> Ice? {
 }
 
 // The whole flake, with no colors and no vapor.
-pub fn text(crystal: Crystal) -> Text {
-  var lines = ""
-  for row in drawing(crystal) {
-    var line = ""
-    for ice in row { line.add(ice?.stroke.in_text else " ") }
-    lines.add("{line.trim_end()}\n")
-  }
-
-  lines
-}
+pub fn text(crystal: Crystal) -> Text { lines_of(drawing(crystal), ice => ice.stroke.in_text) }
 
 // What each character of the text shows, row by row.
 fn drawing(crystal: Crystal) -> List<List<Ice?>> {
@@ -77,13 +68,32 @@ fn drawing(crystal: Crystal) -> List<List<Ice?>> {
     if crystal.is_ice(hex) returns is_ice { is_drawn(result, crystal.reach, hex) == is_ice }
   }
 
-  reach = crystal.reach
-  List.filled_by(2 * reach + 1, row => {
-    List.filled_by(4 * reach + 1, column => match place_at(column - 2 * reach, row - reach) {
-      :cell(hex) => ice_at(crystal, hex)
-      :between(inner, outer) => joint(ice_at(crystal, inner), ice_at(crystal, outer))
-    })
+  grid(crystal.reach, place => match place {
+    :cell(hex) => ice_at(crystal, hex)
+    :between(inner, outer) => joint(ice_at(crystal, inner), ice_at(crystal, outer))
   })
+}
+
+// What's at each character of the smallest rectangle that holds a flake of this reach, row by row.
+pub fn grid<T>(reach: Size, mark_at: fn(Place) -> T?) -> List<List<T?>> {
+  List.filled_by(2 * reach + 1, row => {
+    List.filled_by(4 * reach + 1, column => mark_at(place_at(column - 2 * reach, row - reach)))
+  })
+}
+
+// A grid as text, with a space wherever it has no mark. No line ends in a space.
+pub fn lines_of<T>(rows: [List<T?>], glyph_of: fn(T) -> Char) -> Text {
+  var lines = ""
+  for row in rows {
+    var line = ""
+    for place in row {
+      line.push_char(if place is some(mark) { glyph_of(mark) } else { ' ' })
+    }
+
+    lines.add("{line.trim_end()}\n")
+  }
+
+  lines
 }
 
 // Whether the drawing of a flake of this reach has a stroke where this cell belongs.

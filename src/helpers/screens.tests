@@ -6,7 +6,7 @@ import ../sketch { Stroke }
 // A screen's text, with its strokes written as they are in a saved flake.
 pub fn in_ascii(screen: Str) -> Text {
   var text = copy screen
-  for stroke in Stroke.all { text = text.replace(stroke.on_screen, stroke.in_text) }
+  for stroke in Stroke.all { text = text.replace(stroke.on_screen, "{stroke.in_text}") }
   text
 }
 
