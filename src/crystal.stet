@@ -46,16 +46,30 @@ pub fn fresh_seed() -> u64 { u64(Random.below(Int.max_value())) }
 
 // A speck of ice in still air.
 pub fn Crystal.new(weather: Weather, seed: u64) -> Crystal {
-  open_air = weather.humidity.percent * one_percent
-  rings = List.filled_by(
-    margin,
-    ring => List.filled(
-      ring / 2 + 1,
-      if ring == 0 { Cell.ice(weather) } else { Cell.air(open_air, 0) },
-    ),
-  )
-
+  (rings, open_air) = in_still_air(0, weather, spot => if spot.ring == 0 { weather } else { none })
   Crystal { rings, open_air, rng: random.new(seed) }
+}
+
+// The rings of a crystal of this reach, and the open air, before any vapor has moved. `tint_at`
+// says where there's ice.
+fn in_still_air(
+  reach: Size,
+  weather: Weather,
+  tint_at: fn(Spot) -> Weather?,
+) -> (List<List<Cell>>, Vapor) {
+  open_air = weather.humidity.percent * one_percent
+  rings = rings_around(reach, spot => {
+    if tint_at(spot) is some(tint) { Cell.ice(tint) } else { Cell.air(open_air, 0) }
+  })
+
+  (rings, open_air)
+}
+
+// The cells that are followed for a crystal of this reach.
+fn rings_around(reach: Size, cell_at: fn(Spot) -> Cell) -> List<List<Cell>> {
+  List.filled_by(reach + margin, ring => {
+    List.filled_by(ring / 2 + 1, side => cell_at(Spot { ring, side }))
+  })
 }
 
 // A crystal in still air, with ice of these tints at these spots. It's none unless that ice is in
@@ -78,16 +92,7 @@ pub fn Crystal.from_ice(ice: Map<Spot, Weather>, weather: Weather, seed: u64) ->
     if ice.has(spot) { spot.ring <= reach }
   }
 
-  open_air = weather.humidity.percent * one_percent
-  rings = List.filled_by(reach + margin, ring => {
-    List.filled_by(ring / 2 + 1, side => {
-      if ice.get(Spot { ring, side }) is some(tint) {
-        Cell.ice(tint)
-      } else {
-        Cell.air(open_air, 0)
-      }
-    })
-  })
+  (rings, open_air) = in_still_air(reach, weather, spot => ice.get(spot))
 
   // One piece can't skip a ring, but it's far easier to check that than to prove it.
   if not rings[..=reach].all(cells => cells.any(cell => cell is :ice(_))) {
@@ -260,10 +265,7 @@ pub fn Crystal.step(edit self, weather: Weather) -> Bool {
     if spot.ring < @rings.size { (old self).accounts_for_vapor(spot, @at_spot(spot)) }
   }
 
-  rings = List.filled_by(@reach + margin, ring => {
-    List.filled_by(ring / 2 + 1, side => @next_cell(Spot { ring, side }, weather))
-  })
-
+  rings = rings_around(@reach, spot => @next_cell(spot, weather))
   has_frozen = @lacks_ice_of(rings)
   @rings = rings
   if @rings[@reach + 1].any(cell => cell is :ice(_)) { @reach += 1 }
