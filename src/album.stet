@@ -27,7 +27,9 @@ pub fn save(crystal: Crystal, weather: Weather, last_name: Text? = none) -> Save
   }
 
   text = save_format.text(crystal, weather)
-  if last_name is some(name) and holds(name, text) == true { return Save { name, is_new: false } }
+  if last_name is some(name) and look_for(text, name) is :there {
+    return Save { name, is_new: false }
+  }
 
   var number = 0
   loop {
@@ -38,20 +40,25 @@ pub fn save(crystal: Crystal, weather: Weather, last_name: Text? = none) -> Save
     if io.exists("./{name}") { continue }
     io.save_new("./{name}", text) catch e {
       if e.reason is :exists { continue }
-      fail io.Error { ..e, may_be_partly_done: holds(name, text) != false }
+      fail io.Error { ..e, may_be_partly_done: look_for(text, name) is :there | :unreadable }
     }
 
     return Save { name, is_new: true }
   }
 }
 
-// Whether this file holds just this text, or none if there's no telling.
-fn holds(name: Str, text: Str) -> Bool? {
+// Whether a file holds a certain text, and nothing else.
+type Finding =
+  | there
+  | not_there   // the file is missing, or holds something else
+  | unreadable  // so there's no telling
+
+fn look_for(text: Str, name: Str) -> Finding {
   contents = read_file(name) catch e {
-    return if e.reason is :missing { false } else { none }
+    return if e.reason is :missing { :not_there } else { :unreadable }
   }
 
-  contents == text.bytes
+  if contents == text.bytes { :there } else { :not_there }
 }
 
 // A look through the saves, which shows one at a time.
