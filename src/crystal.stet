@@ -58,18 +58,17 @@ fn in_still_air(
   tint_at: fn(Spot) -> Weather?,
 ) -> (List<List<Cell>>, Vapor) {
   open_air = weather.humidity.percent * one_percent
-  rings = rings_around(reach, spot => {
-    if tint_at(spot) is some(tint) { Cell.ice(tint) } else { Cell.air(open_air, 0) }
+  rings = List.filled_by(reach + margin, ring => {
+    List.filled_by(ring / 2 + 1, side => {
+      if tint_at(Spot { ring, side }) is some(tint) {
+        Cell.ice(tint)
+      } else {
+        Cell.air(open_air, 0)
+      }
+    })
   })
 
   (rings, open_air)
-}
-
-// The cells that are followed for a crystal of this reach.
-fn rings_around(reach: Size, cell_at: fn(Spot) -> Cell) -> List<List<Cell>> {
-  List.filled_by(reach + margin, ring => {
-    List.filled_by(ring / 2 + 1, side => cell_at(Spot { ring, side }))
-  })
 }
 
 // A crystal in still air, with ice of these tints at these spots. It's none unless that ice is in
@@ -265,7 +264,10 @@ pub fn Crystal.step(edit self, weather: Weather) -> Bool {
     if spot.ring < @rings.size { (old self).accounts_for_vapor(spot, @at_spot(spot)) }
   }
 
-  rings = rings_around(@reach, spot => @next_cell(spot, weather))
+  rings = List.filled_by(@reach + margin, ring => {
+    List.filled_by(ring / 2 + 1, side => @next_cell(Spot { ring, side }, weather))
+  })
+
   has_frozen = @lacks_ice_of(rings)
   @rings = rings
   if @rings[@reach + 1].any(cell => cell is :ice(_)) { @reach += 1 }
