@@ -13,7 +13,7 @@ fn gaudy_frame(shift: u8) -> tui.Frame {
 test "a frame is cut into short pieces, each of which begins with an escape sequence" {
   var display = tui.Display.new(tui.Modes {})
   text = display.draw(gaudy_frame(0))
-  pieces = pieces_of(text).map(piece => piece)
+  pieces = pieces_of(text)
   expect pieces.size > 2 and pieces.join("") == text
   expect pieces.all(piece => piece[0] == escape and piece.size < bytes_per_piece + 100)
 }
@@ -26,12 +26,12 @@ test "whatever is skipped, the terminal ends with the last frame, and is at most
   var backlog = Backlog { palette: :true_color }
   var program = tui.Display.new(tui.Modes {}), terminal = tui.Pane.new(40, 20, 0), last = u8(0)
   whole_frame = program.draw(gaudy_frame(last))
-  backlog.draw(whole_frame, (40, 20))
+  backlog.add_frame(whole_frame, (40, 20))
   for step in steps {
     match step {
       :draw(shift) | :redraw(shift) => {
         if step is :redraw(_) { program.invalidate() }
-        backlog.draw(program.draw(gaudy_frame(shift)), (40, 20))
+        backlog.add_frame(program.draw(gaudy_frame(shift)), (40, 20))
         last = shift
       }
       :send => if backlog.next_piece() is some(piece) { _ = terminal.push(piece) }
@@ -51,7 +51,10 @@ test "whatever is skipped, the terminal ends with the last frame, and is at most
 test "skipped frames are made up in colors that the terminal has" {
   var backlog = Backlog { palette: :ansi16 }, output = ""
   var program = tui.Display.new(tui.Modes { palette: :ansi16 })
-  for shift in [u8(0), 255] { backlog.draw(program.draw(gaudy_frame(shift)), (40, 20)) }
+  for shift in [u8(0), 255] {
+    backlog.add_frame(program.draw(gaudy_frame(shift)), (40, 20))
+  }
+
   while backlog.next_piece() is some(piece) { output.add(piece) }
   expect output.count("\x1b[?2026l") == 2 and not output.contains("38;")
 }
