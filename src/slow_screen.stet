@@ -107,13 +107,14 @@ fn Backlog.clear(edit self) { @unsent.clear() }
 fn Backlog.is_behind(self) -> Bool { not @unsent.is_empty() }
 
 fn Backlog.next_piece(edit self) -> Text? {
-  match try @unsent.pop_front() {
-    :piece(text) => text
-    :changes_since(shown) => {
-      var display = tui.Display.new(tui.Modes { palette: @palette })
-      _ = display.draw(shown)
-      @queue(display.draw(@latest.frame(0)))
-      @next_piece()
+  loop {
+    match try @unsent.pop_front() {
+      :piece(text) => return text
+      :changes_since(shown) => {
+        var display = tui.Display.new(tui.Modes { palette: @palette })
+        _ = display.draw(shown)
+        @queue(display.draw(@latest.frame(0)))
+      }
     }
   }
 }
