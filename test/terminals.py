@@ -64,7 +64,7 @@ class Terminal:
         self.wait(then_wait)
 
     def expect_after(self, keys, words):
-        """Types these keys, has the whole screen drawn again, and waits until it has these words."""
+        """Types these keys, and waits until a whole new screen has these words."""
         self.output.clear()
         self.press(keys + CTRL_L)
         self.wait_for(words)
