@@ -63,6 +63,6 @@
 - The ten seconds also begin afresh if the flake gets more room and fills that. A save, a nudge or a
   question doesn't put them off. The next weather differs from the one that's set when they end.
 - While looping waits on a save that's in doubt, the status line says "Save in doubt: press s or n".
-  While it waits on a small flake that its window shrank around, or on a speck with no room for a
-  ring, the line says "Fully grown: s saves it, and n starts another". More room, s or n ends that
-  wait.
+  On a small flake that its window shrank around, it waits for more room, or for s or n, and the
+  line says "Fully grown: s saves it, and n starts another". A speck with no room for a ring waits
+  too.

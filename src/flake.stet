@@ -71,7 +71,8 @@ pub fn Flake.grow(edit self, weather: Weather, room: Size, is_fast: Bool) {
   if @crystal.reach > reach_before { @has_grown_to_edge = @crystal.reach == room }
 }
 
-// To hurry is just to take more of the same steps, as far as the first ice.
+// To hurry is just to take more of the same steps, as far as the first ice. README.md calls this
+// skipping ahead.
 fn Flake.hurry(edit self, weather: Weather) {
   claim if old @band is :overdue {
     gains_ice(old @crystal, @crystal) or (old @is_from_file and Crystal.step.calls.size == 300)
